@@ -1,0 +1,16 @@
+# Notes
+
+## Open questions about the spec
+- **What is "well supported"?** A scale with at least 30 differences. The caller can choose another number.
+- **What is "worse"?** Higher by more than the two scales' error bars, so that chance alone seldom names a best time. The worse scales needn't be the best one's next neighbors, since many curves have a flat bottom.
+- **Do averages overlap?** No. This is the classic estimator, whose memory doesn't grow with the stream. The overlapping one has tighter error bars, but has to keep the readings.
+- **What is a reading?** A value that makes sense to average, such as a frequency, a rate or a voltage. A clock's time errors have to be turned into frequencies first.
+
+## Rules that must always hold
+1. The curves are the Allan and Hadamard deviations of my readings, whatever their unit or offset.
+2. No difference spans a missing reading.
+3. Each scale reports exactly how many differences it used.
+4. A constant stream has zero deviation.
+5. Steady drift doesn't change the second-difference curve.
+6. A best averaging time is named only when well-supported scales on both sides of it are worse.
+7. I can feed it forever, and its memory doesn't grow.
