@@ -1,0 +1,44 @@
+// A running sum of squares that stays accurate for any number of terms, of any size.
+
+pub type Squares {
+  pub readonly count: Int = 0,
+
+  // Terms are divided by this power of two before they're squared, so that huge ones don't overflow
+  // and tiny ones don't vanish.
+  unit: F64 = F64.smallest_normal(),
+  sum: F64 = 0.0,
+
+  // How much rounding has added to the sum (Kahan's method). Without it, a long stream's late terms
+  // would be rounded away.
+  excess: F64 = 0.0,
+}
+
+pub fn Squares.new() -> Squares { Squares {} }
+
+// Adds the square of a term, whose magnitude has to be under 2^1023.
+pub fn Squares.add(edit self, term: F64) {
+  if term.abs() > @unit { @raise_unit_above(term) }
+
+  scaled = term / @unit
+  square = scaled * scaled - @excess
+  sum = @sum + square
+  @excess = (sum - @sum) - square
+  @sum = sum
+  @count += 1
+}
+
+fn Squares.raise_unit_above(edit self, term: F64) {
+  (_, exponent) = term.frexp()
+  unit = F64(1).ldexp(exponent)
+  ratio = @unit / unit
+  @sum *= ratio * ratio
+  @excess *= ratio * ratio
+  @unit = unit
+}
+
+// Returns the square root of the mean square divided by `divisor`.
+pub fn Squares.root_mean(self, divisor: F64) -> F64 {
+  require @count > 0
+
+  (@sum / (F64(@count) * divisor)).sqrt() * @unit
+}
