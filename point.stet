@@ -1,0 +1,14 @@
+// One scale of a curve.
+pub data Point {
+  // How many readings each average covers: 1, 2, 4, and so on.
+  window: Int,
+
+  // The averaging time in seconds, which is the window times the interval between readings.
+  tau: F64,
+
+  // In the readings' own unit.
+  deviation: F64,
+
+  // Exactly how many differences the deviation was computed from.
+  differences: Int,
+}

@@ -1,0 +1,61 @@
+import stability { Analyzer, BadInterval, BadReading, max_interval, max_reading }
+import ./streams { analyze, white_noise }
+
+// The NBS test data. The deviations that it should give are published in NIST SP 1065, section 12.
+const nbs_readings = [892.0, 809.0, 823.0, 798.0, 671.0, 644.0, 883.0, 903.0, 677.0]
+
+test "the Allan deviations of the NBS data are the published ones" {
+  points = analyze(nbs_readings, 0.5).allan()
+  expect points.map(point => (point.window, point.tau, point.differences))
+    == [(1, 0.5, 8), (2, 1.0, 3), (4, 2.0, 1)]
+  expect points[0].deviation.is_near(91.22945, 1e-5)
+  expect points[1].deviation.is_near(115.8082, 1e-4)
+}
+
+test "there's no curve until there are two readings" {
+  expect analyze([]).allan().is_empty()
+  expect analyze([5.0]).allan().is_empty()
+  expect analyze([5.0, 6.0]).allan().size == 1
+}
+
+test "a constant stream has zero deviation" {
+  value = each(0.0, 0.1, -1e7 / 3.0, 5e-324, max_reading, -max_reading)
+  expect analyze(List.filled(100, value)).allan().map(point => point.deviation)
+    == List.filled(6, 0.0)
+}
+
+test "the readings' unit only scales the curve" {
+  unit = each(1e-290, 1e-12, 1e290)
+  readings = white_noise(1, 256)
+  plain = analyze(readings).allan()
+  scaled = analyze(readings.map(reading => reading * unit)).allan()
+  for at, point in plain {
+    expect (scaled[at].deviation / unit).is_near(point.deviation, 1e-13)
+  }
+}
+
+test "a large offset costs no accuracy" {
+  // Floats near 2^52 are whole numbers, so the readings are exact, but their averages wouldn't be.
+  readings = white_noise(2, 1024).map(reading => reading.round())
+  shifted = readings.map(reading => reading + F64(3 << 51))
+  expect analyze(shifted).allan() == analyze(readings).allan()
+}
+
+test "the largest readings and interval don't overflow" {
+  points = analyze([max_reading, -max_reading, max_reading, -max_reading], max_interval).allan()
+  expect (points[0].deviation / max_reading).is_near(F64(2).sqrt(), 1e-15)
+  expect points[1].deviation == 0.0
+  expect (max_interval * F64(Int.max_value())).is_finite()
+}
+
+test "an interval has to be a positive number" {
+  interval = each(0.0, -1.0, F64.nan(), F64.infinity(), 1e281)
+  expect Analyzer.new(interval) fails BadInterval { .. }
+}
+
+test "a reading that would spoil the sums is refused" {
+  var analyzer = analyze(nbs_readings)
+  reading = each(F64.nan(), F64.infinity(), -F64.infinity(), F64.max_value(), -2e300)
+  expect analyzer.add(reading) fails BadReading { .. }
+  expect analyzer.allan() == analyze(nbs_readings).allan()
+}
