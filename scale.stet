@@ -1,13 +1,24 @@
 // What is kept for one averaging time.
 import ./squares { Squares }
 
+// The weight is the sum of the squares of a difference's coefficients, which are (1, -1) or
+// (1, -2, 1). Dividing by it makes both deviations equal the standard deviation for white noise.
+pub table Statistic | weight: F64 {
+  allan             | 2.0
+  hadamard          | 6.0
+}
+
 pub type Scale {
   // How many averages have been completed.
   pub readonly averages: Int = 0,
   latest: F64 = 0.0,
 
-  // The differences between neighboring averages.
-  pub readonly first: Squares = Squares.new(),
+  // The latest average minus the one before it.
+  latest_step: F64 = 0.0,
+
+  // The differences between neighboring averages, and the differences between those.
+  first: Squares = Squares.new(),
+  second: Squares = Squares.new(),
 }
 
 pub fn Scale.new() -> Scale { Scale {} }
@@ -16,8 +27,18 @@ pub fn Scale.new() -> Scale { Scale {} }
 // the next average at twice this scale.
 pub fn Scale.add(edit self, average: F64) -> F64? {
   previous = @latest
-  if @averages >= 1 { @first.add(average - previous) }
+  step = average - previous
+  if @averages >= 1 { @first.add(step) }
+  if @averages >= 2 { @second.add(step - @latest_step) }
   @latest = average
+  @latest_step = step
   @averages += 1
   if @averages % 2 == 0 { (previous + average) / 2.0 } else { none }
+}
+
+pub fn Scale.squares(self, statistic: Statistic) -> Squares {
+  match statistic {
+    :allan => @first
+    :hadamard => @second
+  }
 }

@@ -4,7 +4,7 @@
 pub module
 
 import ./point
-import ./scale { Scale }
+import ./scale { Scale, Statistic }
 
 pub type Point = point.Point
 
@@ -57,16 +57,22 @@ pub fn Analyzer.add(edit self, reading: F64) fails BadReading {
 }
 
 // Returns the Allan deviation so far, at each scale that has a difference.
-pub fn Analyzer.allan(self) -> List<Point> {
+pub fn Analyzer.allan(self) -> List<Point> { @points(:allan) }
+
+// Returns the Hadamard deviation so far. It uses second differences, so it ignores steady drift.
+pub fn Analyzer.hadamard(self) -> List<Point> { @points(:hadamard) }
+
+fn Analyzer.points(self, statistic: Statistic) -> List<Point> {
   var points = List<Point>()
   for level, scale in @scales {
-    if scale.first.count == 0 { continue }
+    squares = scale.squares(statistic)
+    if squares.count == 0 { continue }
     window = 1 << level
     points.push(Point {
       window,
       tau: F64(window) * @interval,
-      deviation: scale.first.root_mean(2.0),
-      differences: scale.first.count,
+      deviation: squares.root_mean(statistic.weight),
+      differences: squares.count,
     })
   }
 

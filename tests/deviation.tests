@@ -12,6 +12,27 @@ test "the Allan deviations of the NBS data are the published ones" {
   expect points[1].deviation.is_near(115.8082, 1e-4)
 }
 
+test "the Hadamard deviations of the NBS data are the published ones" {
+  points = analyze(nbs_readings).hadamard()
+  expect points.map(point => (point.window, point.differences)) == [(1, 7), (2, 2)]
+  expect points[0].deviation.is_near(70.80608, 1e-5)
+  expect points[1].deviation.is_near(116.7980, 1e-4)
+}
+
+test "steady drift raises the Allan curve, and leaves the Hadamard curve alone" {
+  rate = each(0.37, -250.0)
+  noise = white_noise(3, 1000)
+  steady = analyze(noise).hadamard()
+  drifting = analyze(List.filled_by(1000, at => noise[at] + rate * F64(at)))
+
+  points = drifting.hadamard()
+  expect points.size == 9
+  for at, point in points { expect point.deviation.is_near(steady[at].deviation, 1e-9) }
+
+  longest = drifting.allan()[8]
+  expect longest.deviation.is_near(rate.abs() * longest.tau / F64(2).sqrt(), 0.2)
+}
+
 test "there's no curve until there are two readings" {
   expect analyze([]).allan().is_empty()
   expect analyze([5.0]).allan().is_empty()
@@ -20,8 +41,9 @@ test "there's no curve until there are two readings" {
 
 test "a constant stream has zero deviation" {
   value = each(0.0, 0.1, -1e7 / 3.0, 5e-324, max_reading, -max_reading)
-  expect analyze(List.filled(100, value)).allan().map(point => point.deviation)
-    == List.filled(6, 0.0)
+  analyzer = analyze(List.filled(100, value))
+  expect analyzer.allan().map(point => point.deviation) == List.filled(6, 0.0)
+  expect analyzer.hadamard().map(point => point.deviation) == List.filled(6, 0.0)
 }
 
 test "the readings' unit only scales the curve" {
@@ -42,7 +64,10 @@ test "a large offset costs no accuracy" {
 }
 
 test "the largest readings and interval don't overflow" {
-  points = analyze([max_reading, -max_reading, max_reading, -max_reading], max_interval).allan()
+  analyzer = analyze([max_reading, -max_reading, max_reading, -max_reading], max_interval)
+  expect (analyzer.hadamard()[0].deviation / max_reading).is_near(4.0 / F64(6).sqrt(), 1e-15)
+
+  points = analyzer.allan()
   expect (points[0].deviation / max_reading).is_near(F64(2).sqrt(), 1e-15)
   expect points[1].deviation == 0.0
   expect (max_interval * F64(Int.max_value())).is_finite()
