@@ -4,6 +4,7 @@
 - **What is "well supported"?** A scale with at least 30 differences. The caller can choose another number.
 - **What is "worse"?** Higher by more than the two scales' error bars, so that chance alone seldom names a best time. The worse scales needn't be the best one's next neighbors, since many curves have a flat bottom.
 - **Do averages overlap?** No. This is the classic estimator, whose memory doesn't grow with the stream. The overlapping one has tighter error bars, but has to keep the readings.
+- **Where do averages start after a gap?** At the next reading, and not on the grid from before the gap. That uses as many readings as possible, and the gap's length doesn't matter.
 - **What is a reading?** A value that makes sense to average, such as a frequency, a rate or a voltage. A clock's time errors have to be turned into frequencies first.
 
 ## Rules that must always hold

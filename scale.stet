@@ -9,7 +9,7 @@ pub table Statistic | weight: F64 {
 }
 
 pub type Scale {
-  // How many averages have been completed.
+  // How many averages have been completed since the last gap.
   pub readonly averages: Int = 0,
   latest: F64 = 0.0,
 
@@ -34,6 +34,13 @@ pub fn Scale.add(edit self, average: F64) -> F64? {
   @latest_step = step
   @averages += 1
   if @averages % 2 == 0 { (previous + average) / 2.0 } else { none }
+}
+
+// Forgets the recent averages, so that no later difference can use them.
+pub fn Scale.restart(edit self) {
+  @averages = 0
+  @latest = 0.0
+  @latest_step = 0.0
 }
 
 pub fn Scale.squares(self, statistic: Statistic) -> Squares {

@@ -35,8 +35,8 @@ pub type Analyzer {
   // The seconds from one reading to the next.
   pub readonly interval: F64,
 
-  // The first reading, which is subtracted from every reading. Otherwise a large offset, such as an
-  // oscillator's 10 MHz, would round away the small differences between long averages.
+  // The first reading since the last gap, which is subtracted from every reading. Otherwise a large
+  // offset, such as an oscillator's 10 MHz, would round away the differences between long averages.
   origin: F64 = 0.0,
   scales: [Scale; scale_count],
 }
@@ -47,13 +47,24 @@ pub fn Analyzer.new(interval: F64) -> Analyzer fails BadInterval {
   Analyzer { interval, scales: [Scale.new(); scale_count] }
 }
 
-// Adds the next reading. It fails for one that's NaN, infinite or beyond `max_reading`.
+// Adds the next reading. It fails for one that's NaN, infinite or beyond `max_reading`. Such a
+// reading also counts as missing, so that a caller who carries on doesn't join its two neighbors.
 pub fn Analyzer.add(edit self, reading: F64) fails BadReading {
-  if not (reading.abs() <= max_reading) { fail BadReading { reading } }
+  if not (reading.abs() <= max_reading) {
+    @mark_gap()
+    fail BadReading { reading }
+  }
+
   if @scales[0].averages == 0 { @origin = reading }
 
   var average = reading - @origin
   for edit scale in @scales { average = scale.add(average) else return }
+}
+
+// Says that one or more readings are missing here. Averaging starts afresh with the next reading.
+pub fn Analyzer.mark_gap(edit self) {
+  @origin = 0.0
+  for edit scale in @scales { scale.restart() }
 }
 
 // Returns the Allan deviation so far, at each scale that has a difference.

@@ -1,0 +1,85 @@
+import stability { Analyzer, BadReading, Point }
+import ./streams { analyze, white_noise }
+
+fn analyze_runs(runs: [List<F64>]) -> Analyzer {
+  var analyzer = Analyzer.new(1.0)
+  for run in runs {
+    for reading in run { analyzer.add(reading) }
+    analyzer.mark_gap()
+  }
+
+  analyzer
+}
+
+test "a jump during a gap isn't seen" {
+  analyzer = analyze_runs([List.filled(13, 0.1), [], List.filled(1, 7.0), List.filled(8, -1e9)])
+  expect analyzer.allan().map(point => (point.differences, point.deviation))
+    == [(12 + 7, 0.0), (5 + 3, 0.0), (2 + 1, 0.0)]
+  expect analyzer.hadamard().map(point => (point.differences, point.deviation))
+    == [(11 + 6, 0.0), (4 + 2, 0.0), (1, 0.0)]
+}
+
+test "a refused reading counts as missing" {
+  var analyzer = analyze([1.0, 2.0, 4.0])
+  expect analyzer.add(F64.nan()) fails BadReading { .. }
+  for reading in [100.0, 103.0] { analyzer.add(reading) }
+  expect analyzer.allan() == analyze_runs([[1.0, 2.0, 4.0], [100.0, 103.0]]).allan()
+}
+
+test "readings that are all isolated give no curve" {
+  expect analyze_runs([[1.0], [2.0], [3.0], [4.0]]).allan().is_empty()
+}
+
+// The textbook definition, which keeps every reading.
+fn plain_curve(runs: [List<F64>], coefficients: [F64]) -> List<Point> {
+  var points = List<Point>(), window = 1
+  loop {
+    var differences = List<F64>()
+    for run in runs {
+      averages = List.filled_by(run.size / window, at => {
+        run[at * window..(at + 1) * window].sum() / F64(window)
+      })
+
+      for start in 0..=averages.size - coefficients.size {
+        var difference = 0.0
+        for at, coefficient in coefficients { difference += coefficient * averages[start + at] }
+        differences.push(difference)
+      }
+    }
+
+    if differences.is_empty() { return points }
+    mean_square = differences.sum(each => each * each) / F64(differences.size)
+    deviation = (mean_square / coefficients.sum(each => each * each)).sqrt()
+    points.push(Point { window, tau: F64(window), deviation, differences: differences.size })
+    window *= 2
+  }
+}
+
+fn expect_same(points: [Point], plain: [Point]) {
+  expect points.size == plain.size
+  for at, point in points {
+    expect Point { ..point, deviation: plain[at].deviation } == plain[at]
+    expect point.deviation.is_near(plain[at].deviation, 1e-11)
+  }
+}
+
+test "both curves match their definitions" (lengths: List<u8>, seed: u32) {
+  runs = List.filled_by(lengths.size, at => {
+    white_noise(Int(seed) + at, lengths[at]).map(noise => noise + F64(at))
+  })
+
+  analyzer = analyze_runs(runs)
+  expect_same(analyzer.allan(), plain_curve(runs, [1.0, -1.0]))
+  expect_same(analyzer.hadamard(), plain_curve(runs, [1.0, -2.0, 1.0]))
+}
+
+test "both curves match their definitions after each reading, with no gap at the end" {
+  readings = white_noise(4, 130)
+  var analyzer = Analyzer.new(1.0)
+  for at, reading in readings {
+    analyzer.add(reading)
+    runs = [copy readings[..at + 1]]
+    expect_same(analyzer.allan(), plain_curve(runs, [1.0, -1.0]))
+    expect_same(analyzer.hadamard(), plain_curve(runs, [1.0, -2.0, 1.0]))
+  }
+}
