@@ -12,3 +12,7 @@ pub data Point {
   // Exactly how many differences the deviation was computed from.
   differences: Int,
 }
+
+// A rough one-sigma error bar for the deviation. The true one depends a little on the kind of
+// noise.
+pub fn Point.error(self) -> F64 { @deviation / F64(@differences).sqrt() }

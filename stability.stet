@@ -3,10 +3,17 @@
 
 pub module
 
+import ./best
+import ./curve
 import ./point
 import ./scale { Scale, Statistic }
 
+pub type Best = best.Best
+pub type Curve = curve.Curve
 pub type Point = point.Point
+
+// A scale is well supported once it has this many differences. At 30, its error bar is 18%.
+pub const default_min_differences = 30
 
 // Scale k averages 2^k readings, so these cover as many readings as an Int can count.
 const scale_count = 63
@@ -67,11 +74,16 @@ pub fn Analyzer.mark_gap(edit self) {
   for edit scale in @scales { scale.restart() }
 }
 
-// Returns the Allan deviation so far, at each scale that has a difference.
-pub fn Analyzer.allan(self) -> List<Point> { @points(:allan) }
+// Returns the Allan deviation so far. Scales with fewer than `min_differences` are on the curve,
+// but no conclusion is drawn from them.
+pub fn Analyzer.allan(self, min_differences: Size = default_min_differences) -> Curve {
+  curve.interpret(@points(:allan), min_differences)
+}
 
 // Returns the Hadamard deviation so far. It uses second differences, so it ignores steady drift.
-pub fn Analyzer.hadamard(self) -> List<Point> { @points(:hadamard) }
+pub fn Analyzer.hadamard(self, min_differences: Size = default_min_differences) -> Curve {
+  curve.interpret(@points(:hadamard), min_differences)
+}
 
 fn Analyzer.points(self, statistic: Statistic) -> List<Point> {
   var points = List<Point>()

@@ -1,11 +1,11 @@
 import stability { Analyzer, BadInterval, BadReading, max_interval, max_reading }
-import ./streams { analyze, white_noise }
+import ./streams { analyze, white_noise, with_drift }
 
 // The NBS test data. The deviations that it should give are published in NIST SP 1065, section 12.
 const nbs_readings = [892.0, 809.0, 823.0, 798.0, 671.0, 644.0, 883.0, 903.0, 677.0]
 
 test "the Allan deviations of the NBS data are the published ones" {
-  points = analyze(nbs_readings, 0.5).allan()
+  points = analyze(nbs_readings, 0.5).allan().points
   expect points.map(point => (point.window, point.tau, point.differences))
     == [(1, 0.5, 8), (2, 1.0, 3), (4, 2.0, 1)]
   expect points[0].deviation.is_near(91.22945, 1e-5)
@@ -13,7 +13,7 @@ test "the Allan deviations of the NBS data are the published ones" {
 }
 
 test "the Hadamard deviations of the NBS data are the published ones" {
-  points = analyze(nbs_readings).hadamard()
+  points = analyze(nbs_readings).hadamard().points
   expect points.map(point => (point.window, point.differences)) == [(1, 7), (2, 2)]
   expect points[0].deviation.is_near(70.80608, 1e-5)
   expect points[1].deviation.is_near(116.7980, 1e-4)
@@ -22,35 +22,35 @@ test "the Hadamard deviations of the NBS data are the published ones" {
 test "steady drift raises the Allan curve, and leaves the Hadamard curve alone" {
   rate = each(0.37, -250.0)
   noise = white_noise(3, 1000)
-  steady = analyze(noise).hadamard()
-  drifting = analyze(List.filled_by(1000, at => noise[at] + rate * F64(at)))
+  steady = analyze(noise).hadamard().points
+  drifting = analyze(with_drift(noise, rate))
 
-  points = drifting.hadamard()
+  points = drifting.hadamard().points
   expect points.size == 9
   for at, point in points { expect point.deviation.is_near(steady[at].deviation, 1e-9) }
 
-  longest = drifting.allan()[8]
+  longest = drifting.allan().points[8]
   expect longest.deviation.is_near(rate.abs() * longest.tau / F64(2).sqrt(), 0.2)
 }
 
 test "there's no curve until there are two readings" {
-  expect analyze([]).allan().is_empty()
-  expect analyze([5.0]).allan().is_empty()
-  expect analyze([5.0, 6.0]).allan().size == 1
+  expect analyze([]).allan().points.is_empty()
+  expect analyze([5.0]).allan().points.is_empty()
+  expect analyze([5.0, 6.0]).allan().points.size == 1
 }
 
 test "a constant stream has zero deviation" {
   value = each(0.0, 0.1, -1e7 / 3.0, 5e-324, max_reading, -max_reading)
   analyzer = analyze(List.filled(100, value))
-  expect analyzer.allan().map(point => point.deviation) == List.filled(6, 0.0)
-  expect analyzer.hadamard().map(point => point.deviation) == List.filled(6, 0.0)
+  expect analyzer.allan().points.map(point => point.deviation) == List.filled(6, 0.0)
+  expect analyzer.hadamard().points.map(point => point.deviation) == List.filled(6, 0.0)
 }
 
 test "the readings' unit only scales the curve" {
   unit = each(1e-290, 1e-12, 1e290)
   readings = white_noise(1, 256)
-  plain = analyze(readings).allan()
-  scaled = analyze(readings.map(reading => reading * unit)).allan()
+  plain = analyze(readings).allan().points
+  scaled = analyze(readings.map(reading => reading * unit)).allan().points
   for at, point in plain {
     expect (scaled[at].deviation / unit).is_near(point.deviation, 1e-13)
   }
@@ -65,9 +65,9 @@ test "a large offset costs no accuracy" {
 
 test "the largest readings and interval don't overflow" {
   analyzer = analyze([max_reading, -max_reading, max_reading, -max_reading], max_interval)
-  expect (analyzer.hadamard()[0].deviation / max_reading).is_near(4.0 / F64(6).sqrt(), 1e-15)
+  expect (analyzer.hadamard().points[0].deviation / max_reading).is_near(4.0 / F64(6).sqrt(), 1e-15)
 
-  points = analyzer.allan()
+  points = analyzer.allan().points
   expect (points[0].deviation / max_reading).is_near(F64(2).sqrt(), 1e-15)
   expect points[1].deviation == 0.0
   expect (max_interval * F64(Int.max_value())).is_finite()

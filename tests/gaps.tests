@@ -13,9 +13,9 @@ fn analyze_runs(runs: [List<F64>]) -> Analyzer {
 
 test "a jump during a gap isn't seen" {
   analyzer = analyze_runs([List.filled(13, 0.1), [], List.filled(1, 7.0), List.filled(8, -1e9)])
-  expect analyzer.allan().map(point => (point.differences, point.deviation))
+  expect analyzer.allan().points.map(point => (point.differences, point.deviation))
     == [(12 + 7, 0.0), (5 + 3, 0.0), (2 + 1, 0.0)]
-  expect analyzer.hadamard().map(point => (point.differences, point.deviation))
+  expect analyzer.hadamard().points.map(point => (point.differences, point.deviation))
     == [(11 + 6, 0.0), (4 + 2, 0.0), (1, 0.0)]
 }
 
@@ -27,7 +27,7 @@ test "a refused reading counts as missing" {
 }
 
 test "readings that are all isolated give no curve" {
-  expect analyze_runs([[1.0], [2.0], [3.0], [4.0]]).allan().is_empty()
+  expect analyze_runs([[1.0], [2.0], [3.0], [4.0]]).allan().points.is_empty()
 }
 
 // The textbook definition, which keeps every reading.
@@ -69,8 +69,8 @@ test "both curves match their definitions" (lengths: List<u8>, seed: u32) {
   })
 
   analyzer = analyze_runs(runs)
-  expect_same(analyzer.allan(), plain_curve(runs, [1.0, -1.0]))
-  expect_same(analyzer.hadamard(), plain_curve(runs, [1.0, -2.0, 1.0]))
+  expect_same(analyzer.allan().points, plain_curve(runs, [1.0, -1.0]))
+  expect_same(analyzer.hadamard().points, plain_curve(runs, [1.0, -2.0, 1.0]))
 }
 
 test "both curves match their definitions after each reading, with no gap at the end" {
@@ -79,7 +79,7 @@ test "both curves match their definitions after each reading, with no gap at the
   for at, reading in readings {
     analyzer.add(reading)
     runs = [copy readings[..at + 1]]
-    expect_same(analyzer.allan(), plain_curve(runs, [1.0, -1.0]))
-    expect_same(analyzer.hadamard(), plain_curve(runs, [1.0, -2.0, 1.0]))
+    expect_same(analyzer.allan().points, plain_curve(runs, [1.0, -1.0]))
+    expect_same(analyzer.hadamard().points, plain_curve(runs, [1.0, -2.0, 1.0]))
   }
 }

@@ -12,3 +12,7 @@ pub fn white_noise(seed: Int, count: Size) -> List<F64> {
   var rng = random.new(seed)
   List.filled_by(count, _ => rng.normal())
 }
+
+pub fn with_drift(readings: [F64], rate: F64) -> List<F64> {
+  List.filled_by(readings.size, at => readings[at] + rate * F64(at))
+}

@@ -1,0 +1,30 @@
+// Decides whether a curve shows a best averaging time.
+import ./point { Point }
+
+pub type Best =
+  // The lowest well-supported scale. A shorter and a longer one are both clearly worse.
+  | found(Point)
+  // Fewer than three scales are well supported.
+  | too_little_data
+  // No shorter scale is clearly worse than the lowest, so averaging hasn't been seen to help.
+  | no_gain
+  // Averaging helps, and no longer scale is clearly worse so far.
+  | no_rise_yet
+
+// Whether the error bars are apart. A bare comparison would find a best time in the chance wiggles
+// of a flat curve.
+fn is_clearly_worse(point: Point, than: Point) -> Bool {
+  point.deviation - point.error() > than.deviation + than.error()
+}
+
+// If several scales tie for lowest, the first of them is chosen.
+pub fn find_best(points: [Point], min_differences: Int) -> Best {
+  supported = points.filter(point => point.differences >= min_differences)
+  if supported.size < 3 { return :too_little_data }
+
+  lowest = supported.min_by(point => point.deviation) else never
+  worse = supported.filter(point => is_clearly_worse(point, lowest))
+  if not worse.any(point => point.window < lowest.window) { return :no_gain }
+  if not worse.any(point => point.window > lowest.window) { return :no_rise_yet }
+  :found(lowest)
+}
