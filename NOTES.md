@@ -15,3 +15,9 @@
 5. Steady drift doesn't change the second-difference curve.
 6. A best averaging time is named only when well-supported scales on both sides of it are worse.
 7. I can feed it forever, and its memory doesn't grow.
+
+## Other rules
+- Each doubling gets the noise whose slope is nearest. A slope beyond ±1.5 is `unclear`.
+- One or two doublings whose slope is between a lower one before and a higher one after are `mixed`. So a flicker floor in a valley has to last three doublings to be named.
+- A change of noise is `unclear` while the slope is within 4.5 / sqrt(differences) of the last noise that was named. Before the first point, the noise is presumed to be white.
+- If scales tie for lowest, the shortest is the best.

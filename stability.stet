@@ -5,12 +5,15 @@ pub module
 
 import ./best
 import ./curve
+import ./noise
 import ./point
 import ./scale { Scale, Statistic }
 
 pub type Best = best.Best
 pub type Curve = curve.Curve
+pub type Noise = noise.Noise
 pub type Point = point.Point
+pub type Stretch = noise.Stretch
 
 // A scale is well supported once it has this many differences. At 30, its error bar is 18%.
 pub const default_min_differences = 30

@@ -1,0 +1,106 @@
+// Names the likely noise along a curve, from its slope on a log-log plot.
+import ./point { Point }
+
+pub table Noise | slope: F64? | description: Str {
+  // White phase noise, flicker phase noise and quantization, which all have about the same slope.
+  phase         | -1.0        | "phase or quantization noise"
+  white         | -0.5        | "white noise"
+  flicker       | 0.0         | "flicker noise"
+  random_walk   | 0.5         | "random walk"
+  drift         | 1.0         | "drift"
+  mixed         | none        | "one noise giving way to another"
+  quiet         | none        | "no noise"
+  unclear       | none        | "unclear"
+}
+
+// A range of averaging times, in seconds, that has one likely noise.
+pub data Stretch { from_tau: F64, to_tau: F64, noise: Noise }
+
+// Readings are presumed to be white noise until the curve shows otherwise.
+const presumed_noise = Noise.white
+
+// Where one noise gives way to another, the curve bends through the slopes in between, for up to
+// this many doublings. That mustn't be mistaken for a third noise.
+const longest_bend = 2
+
+// In simulations, a slope's standard error is from 0.6 to 1.7 over the root of the longer scale's
+// differences, and near 1.5 for falling curves. A change of noise needs three of those.
+const slope_margin = 3.0 * 1.5
+
+// Splits a curve into stretches, which run without a break from its first point to its last.
+pub fn find_stretches(points: [Point], min_differences: Int) -> List<Stretch> {
+  var stretches = List<Stretch>()
+  for at, noise in noise_by_doubling(points, min_differences) {
+    to_tau = points[at + 1].tau
+    if edit stretches.last() is some(last) and last.noise == noise {
+      last.to_tau = to_tau
+    } else {
+      stretches.push(Stretch { from_tau: points[at].tau, to_tau, noise })
+    }
+  }
+
+  stretches
+}
+
+// Returns the likely noise between each point and the next.
+fn noise_by_doubling(points: [Point], min_differences: Int) -> List<Noise> {
+  if points.is_empty() { return [] }
+  apparent = List.filled_by(points.size - 1, at => {
+    apparent_noise(points[at], points[at + 1], min_differences)
+  })
+
+  var likely = List<Noise>(), established = presumed_noise
+  for at, noise in apparent {
+    if is_in_bend(apparent, at) {
+      likely.push(:mixed)
+    } else if noise.slope is none or noise == established {
+      likely.push(noise)
+    } else if could_be(established, points[at], points[at + 1]) {
+      likely.push(:unclear)
+    } else {
+      likely.push(noise)
+      established = noise
+    }
+  }
+
+  likely
+}
+
+// Goes by one doubling alone.
+fn apparent_noise(shorter: Point, longer: Point, min_differences: Int) -> Noise {
+  if longer.differences < min_differences { return :unclear }
+  if shorter.deviation == 0.0 and longer.deviation == 0.0 { return :quiet }
+  nearest_noise(slope_between(shorter, longer))
+}
+
+fn slope_between(shorter: Point, longer: Point) -> F64 {
+  (longer.deviation / shorter.deviation).log2()
+}
+
+fn nearest_noise(slope: F64) -> Noise {
+  // None of these noises is so steep. A periodic signal can be, where its cycles average out.
+  if slope.abs() > 1.5 { return :unclear }
+  Noise.all.min_by(noise => ((noise.slope else F64.infinity()) - slope).abs()) else never
+}
+
+// Whether chance could give a noise the slope between these points.
+fn could_be(noise: Noise, shorter: Point, longer: Point) -> Bool {
+  margin = slope_margin / F64(longer.differences).sqrt()
+  noise.slope is some(slope) and slope.is_near(slope_between(shorter, longer), margin)
+}
+
+// Whether a doubling is in a brief run of one noise, with a lower slope before and a higher one
+// after.
+fn is_in_bend(noises: [Noise], at: Int) -> Bool {
+  noise = noises[at]
+  start = (noises[..at].find_last_where(other => other != noise) else -1) + 1
+  end = at + (noises[at..].find_where(other => other != noise) else return false)
+  before = if start == 0 { presumed_noise } else { noises[start - 1] }
+  end - start <= longest_bend
+    and has_lower_slope(before, noise)
+    and has_lower_slope(noise, noises[end])
+}
+
+fn has_lower_slope(noise: Noise, than: Noise) -> Bool {
+  noise.slope is some(low) and than.slope is some(high) and low < high
+}

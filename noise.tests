@@ -1,0 +1,48 @@
+// Builds a curve that has these slopes, starting at 1 second.
+fn curve_with(slopes: [F64], differences: Int) -> List<Point> {
+  List.filled_by(slopes.size + 1, level => {
+    deviation = slopes[..level].sum().exp2()
+    Point { window: 1 << level, tau: F64(1 << level), deviation, differences }
+  })
+}
+
+fn noises(slopes: [F64], differences: Int = 1_000_000) -> List<Noise> {
+  noise_by_doubling(curve_with(slopes, differences), 30)
+}
+
+test "a slope gets the nearest noise" {
+  expect noises([1.2, 0.6, -0.2, -0.3, -1.1]) == [:drift, :random_walk, :flicker, :white, :phase]
+  expect noises([-1.6, 1.6]) == [:unclear, :unclear]
+}
+
+test "neighboring doublings with the same noise make one stretch" {
+  expect find_stretches(curve_with([-0.5, -0.4, 0.9], 1000), 30) == [
+    Stretch { from_tau: 1.0, to_tau: 4.0, noise: :white },
+    Stretch { from_tau: 4.0, to_tau: 8.0, noise: :drift },
+  ]
+
+  expect find_stretches(curve_with([], 1000), 30).is_empty()
+  expect find_stretches([], 30).is_empty()
+}
+
+test "a brief flat bottom is a bend, and a long one is flicker" {
+  expect noises([-0.5, -0.2, 0.2, 0.5]) == [:white, :mixed, :mixed, :random_walk]
+  expect noises([-0.5, 0.0, 0.5, 1.0]) == [:white, :mixed, :mixed, :drift]
+  expect noises([-0.5, -0.2, 0.0, 0.2, 0.5]) == [:white, :flicker, :flicker, :flicker, :random_walk]
+  expect noises([0.2, 0.5]) == [:mixed, :random_walk]
+}
+
+test "a change of slope that could be chance is unclear" {
+  expect noises([-0.5, -0.1], 100) == [:white, :unclear]
+  expect noises([-0.5, -0.1], 150) == [:white, :flicker]
+  expect noises([-0.5, 1.0, 0.7, 1.0], 40) == [:white, :drift, :unclear, :drift]
+}
+
+test "a poorly supported scale is unclear" {
+  expect noises([-0.5], 29) == [:unclear]
+  expect noises([-0.5], 30) == [:white]
+}
+
+test "only a stretch that's zero at both ends is quiet" {
+  expect noises([-F64.infinity(), 0.0]) == [:unclear, :quiet]
+}

@@ -1,0 +1,74 @@
+import random
+import stability { Curve, Noise, Stretch }
+import ./streams { analyze, white_noise, with_drift }
+
+const length = 16384
+
+fn random_walk(seed: Int) -> List<F64> {
+  var readings = white_noise(seed, length)
+  for at in 1..length { readings[at] += readings[at - 1] }
+  readings
+}
+
+fn phase_noise(seed: Int) -> List<F64> {
+  phases = white_noise(seed, length + 1)
+  List.filled_by(length, at => phases[at + 1] - phases[at])
+}
+
+// Adds up equally strong sources that forget at doubling rates, which gives a 1/f spectrum.
+fn flicker_noise(seed: Int) -> List<F64> {
+  var rng = random.new(seed), readings = List.filled(length, 0.0)
+  for octave in 0..14 {
+    memory = (-F64(-octave).exp2()).exp()
+    kick = (1.0 - memory * memory).sqrt()
+    var source = rng.normal()
+    for edit reading in readings {
+      source = memory * source + kick * rng.normal()
+      reading += source
+    }
+  }
+
+  readings
+}
+
+fn named_noises(curve: Curve) -> List<Noise> {
+  var noises =
+    curve.stretches.map(stretch => stretch.noise).filter(noise => noise.slope is not none)
+  noises.dedup()
+  noises
+}
+
+test "a pure noise is named, and no other is" {
+  seed = each(0..4)
+  (readings, noise) = match each(0..4) {
+    0 => (phase_noise(seed), Noise.phase)
+    1 => (white_noise(seed, length), Noise.white)
+    2 => (flicker_noise(seed), Noise.flicker)
+    else => (random_walk(seed), Noise.random_walk)
+  }
+
+  analyzer = analyze(readings)
+  expect named_noises(analyzer.allan()) == [noise]
+  expect named_noises(analyzer.hadamard()) == [noise]
+}
+
+test "the valley between white noise and a random walk isn't called flicker" {
+  seed = each(0..4)
+  white = white_noise(seed + 100, length)
+  walk = random_walk(seed)
+  curve = analyze(List.filled_by(length, at => 5.0 * white[at] + walk[at])).allan()
+  expect named_noises(curve) == [:white, :random_walk]
+}
+
+test "drift shows on the Allan curve alone" {
+  analyzer = analyze(with_drift(white_noise(each(0..4), length), 1.0 / 64.0))
+  expect named_noises(analyzer.allan()) == [:white, :drift]
+  expect named_noises(analyzer.hadamard()) == [:white]
+}
+
+test "a constant stream is quiet for as long as it's well supported" {
+  expect analyze(List.filled(256, 0.1), 0.5).allan().stretches == [
+    Stretch { from_tau: 0.5, to_tau: 4.0, noise: :quiet },
+    Stretch { from_tau: 4.0, to_tau: 64.0, noise: :unclear },
+  ]
+}
