@@ -11,6 +11,17 @@ pub type Best =
   // Averaging helps, and no longer scale is clearly worse so far.
   | no_rise_yet
 
+pub Best is Shown {
+  fn text(self) -> Text {
+    match self {
+      :found(point) => "The best averaging time is {point.tau} s."
+      :too_little_data => "No best averaging time: too few scales are well supported."
+      :no_gain => "No best averaging time: averaging doesn't clearly help."
+      :no_rise_yet => "No best averaging time: longer averages aren't clearly worse so far."
+    }
+  }
+}
+
 // Whether the error bars are apart. A bare comparison would find a best time in the chance wiggles
 // of a flat curve.
 fn is_clearly_worse(point: Point, than: Point) -> Bool {

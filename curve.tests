@@ -1,0 +1,31 @@
+test scientific {
+  0.0      => "0.000e0"
+  1.25e-11 => "1.250e-11"
+  91.22945 => "9.123e1"
+  0.99996  => "1.000e0"
+  5e-324   => "5.000e-324"
+  1e300    => "1.000e300"
+}
+
+test "a curve prints as a table" {
+  points: List<Point> = [
+    Point { window: 1, tau: 0.5, deviation: 0.03, differences: 399 },
+    Point { window: 2, tau: 1.0, deviation: 0.02, differences: 199 },
+    Point { window: 4, tau: 2.0, deviation: 0.04, differences: 99 },
+  ]
+
+  expect "{interpret(points, 30)}" == """
+    tau (s)  deviation  differences  up to the next row
+        0.5   3.000e-2          399  white noise
+          1   2.000e-2          199  drift
+          2   4.000e-2           99
+    The best averaging time is 1 s.
+    """
+}
+
+test "an empty curve says why it has no best time" {
+  expect "{interpret([], 30)}" == """
+    tau (s)  deviation  differences  up to the next row
+    No best averaging time: too few scales are well supported.
+    """
+}
