@@ -25,11 +25,27 @@ pub Best is Shown {
 // Whether the error bars are apart. A bare comparison would find a best time in the chance wiggles
 // of a flat curve.
 fn is_clearly_worse(point: Point, than: Point) -> Bool {
+  claim if result { point.deviation > than.deviation }
+
   point.deviation - point.error() > than.deviation + than.error()
 }
 
 // If several scales tie for lowest, the first of them is chosen.
 pub fn find_best(points: [Point], min_differences: Int) -> Best {
+  claim if result is :found(best) { is_bracketed(best, points, min_differences) }
+
+  // Nobody is told to average for a time that a well-supported scale beats.
+  claim if result is :found(best) {
+    every point in points {
+      if point.differences >= min_differences { point.deviation >= best.deviation }
+    }
+  }
+
+  // A clear valley is never missed.
+  claim if points.any(point => is_clear_valley(point, points, min_differences)) {
+    result is :found(_)
+  }
+
   supported = points.filter(point => point.differences >= min_differences)
   if supported.size < 3 { return :too_little_data }
 
@@ -38,4 +54,29 @@ pub fn find_best(points: [Point], min_differences: Int) -> Best {
   if not worse.any(point => point.window < lowest.window) { return :no_gain }
   if not worse.any(point => point.window > lowest.window) { return :no_rise_yet }
   :found(lowest)
+}
+
+// Whether `best` is a well-supported point of the curve, with a worse one on each side.
+pub spec fn is_bracketed(best: Point, points: [Point], min_differences: Int) -> Bool {
+  best.differences >= min_differences
+    and (any point in points { identical(point, best) })
+    and (any point in points {
+      point.window < best.window and outranks(best, point, min_differences)
+    })
+    and (any point in points {
+      point.window > best.window and outranks(best, point, min_differences)
+    })
+}
+
+spec fn outranks(best: Point, other: Point, min_differences: Int) -> Bool {
+  other.differences >= min_differences and other.deviation > best.deviation
+}
+
+// Whether `low` is below every other well-supported point, and clearly below one on each side.
+spec fn is_clear_valley(low: Point, points: [Point], min_differences: Int) -> Bool {
+  supported = points.filter(point => point.differences >= min_differences)
+  low.differences >= min_differences
+    and (every point in supported { identical(point, low) or point.deviation > low.deviation })
+    and (any point in supported { point.window < low.window and is_clearly_worse(point, low) })
+    and (any point in supported { point.window > low.window and is_clearly_worse(point, low) })
 }

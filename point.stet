@@ -11,7 +11,7 @@ pub data Point {
 
   // Exactly how many differences the deviation was computed from.
   differences: Int,
-}
+} where deviation >= 0.0 and differences >= 1
 
 // A rough one-sigma error bar for the deviation. The true one depends a little on the kind of
 // noise.
