@@ -8,17 +8,19 @@ pub table Statistic | weight: F64 {
   hadamard          | 6.0
 }
 
+type Count = Int where it >= 0
+
 pub type Scale {
   // How many averages have been completed since the last gap.
-  pub readonly averages: Int = 0,
+  pub readonly averages: Count = 0,
   latest: F64 = 0.0,
 
   // The latest average minus the one before it.
   latest_step: F64 = 0.0,
 
   // The differences between neighboring averages, and the differences between those.
-  first: Squares = Squares.new(),
-  second: Squares = Squares.new(),
+  pub readonly first: Squares = Squares.new(),
+  pub readonly second: Squares = Squares.new(),
 }
 
 pub fn Scale.new() -> Scale { Scale {} }
@@ -26,6 +28,11 @@ pub fn Scale.new() -> Scale { Scale {} }
 // Takes the next average. Every second one completes a pair, whose mean is returned, since that's
 // the next average at twice this scale.
 pub fn Scale.add(edit self, average: F64) -> F64? {
+  claim @averages == old @averages + 1
+  claim @first.count == old @first.count + Int(@averages > 1)
+  claim @second.count == old @second.count + Int(@averages > 2)
+  claim (result is not none) == (@averages % 2 == 0)
+
   previous = @latest
   step = average - previous
   if @averages >= 1 { @first.add(step) }
@@ -48,4 +55,8 @@ pub fn Scale.squares(self, statistic: Statistic) -> Squares {
     :allan => @first
     :hadamard => @second
   }
+}
+
+pub spec fn Scale.has_only_totals_of(self, other: Scale) -> Bool {
+  identical(self, Scale { first: other.first, second: other.second })
 }

@@ -17,6 +17,8 @@ pub fn Squares.new() -> Squares { Squares {} }
 
 // Adds the square of a term, whose magnitude has to be under 2^1023.
 pub fn Squares.add(edit self, term: F64) {
+  claim @count == old @count + 1
+
   if term.abs() > @unit { @raise_unit_above(term) }
 
   scaled = term / @unit

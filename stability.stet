@@ -49,10 +49,19 @@ pub type Analyzer {
   // offset, such as an oscillator's 10 MHz, would round away the differences between long averages.
   origin: F64 = 0.0,
   scales: [Scale; scale_count],
+
+  // A run is a series of readings with none missing. These are the lengths of those that have
+  // ended.
+  past_runs: ProofOnly<List<Int>> = proof_only([]),
 }
+  claim halves_at_each_level(@scales)
+  claim every level, scale in @scales { has_exact_counts(scale, 1 << level, @past_runs) }
 
 // Starts a stream whose readings are `interval` seconds apart.
 pub fn Analyzer.new(interval: F64) -> Analyzer fails BadInterval {
+  claim succeeds == (0.0 < interval <= max_interval)
+  claim if succeeds { result.runs() == [0] }
+
   if not (0.0 < interval <= max_interval) { fail BadInterval { seconds: interval } }
   Analyzer { interval, scales: [Scale.new(); scale_count] }
 }
@@ -60,38 +69,86 @@ pub fn Analyzer.new(interval: F64) -> Analyzer fails BadInterval {
 // Adds the next reading. It fails for one that's NaN, infinite or beyond `max_reading`. Such a
 // reading also counts as missing, so that a caller who carries on doesn't join its two neighbors.
 pub fn Analyzer.add(edit self, reading: F64) fails BadReading {
+  claim succeeds == (reading.abs() <= max_reading)
+  claim if succeeds {
+    @runs() == old @past_runs + [(old self).run_length() + 1]
+  } else {
+    @runs() == (old self).runs() + [0]
+  }
+
   if not (reading.abs() <= max_reading) {
     @mark_gap()
     fail BadReading { reading }
   }
 
-  if @scales[0].averages == 0 { @origin = reading }
+  if @run_length() == 0 { @origin = reading }
 
   var average = reading - @origin
-  for edit scale in @scales { average = scale.add(average) else return }
+  for level in 0..scale_count {
+    invariant every at, scale in @scales { has_exact_counts(scale, 1 << at, @past_runs) }
+    invariant every at, scale in @scales {
+      scale.averages == old @scales[at].averages + Int(at < level)
+    }
+
+    invariant every at in 0..level { @scales[at].averages % 2 == 0 }
+
+    average = @scales[level].add(average) else return
+  }
 }
 
 // Says that one or more readings are missing here. Averaging starts afresh with the next reading.
 pub fn Analyzer.mark_gap(edit self) {
+  claim @runs() == (old self).runs() + [0]
+
+  // Nothing is kept of the earlier readings but the totals, so no later difference can use them.
+  claim @origin == 0.0
+    and every level, scale in @scales { scale.has_only_totals_of(old @scales[level]) }
+
+  proof averages_fill_the_run(@scales, scale_count - 1)
+  @past_runs = proof_only(@runs())
   @origin = 0.0
   for edit scale in @scales { scale.restart() }
 }
 
+// How many readings have been added since the last gap.
+pub fn Analyzer.run_length(self) -> Int { @scales[0].averages }
+
 // Returns the Allan deviation so far. Scales with fewer than `min_differences` are on the curve,
 // but no conclusion is drawn from them.
 pub fn Analyzer.allan(self, min_differences: Size = default_min_differences) -> Curve {
+  claim reports_exact_counts(result.points, @runs(), 1)
+  claim if result.best is :found(found) { best.is_bracketed(found, result.points, min_differences) }
+
   curve.interpret(@points(:allan), min_differences)
 }
 
 // Returns the Hadamard deviation so far. It uses second differences, so it ignores steady drift.
 pub fn Analyzer.hadamard(self, min_differences: Size = default_min_differences) -> Curve {
+  claim reports_exact_counts(result.points, @runs(), 2)
+  claim if result.best is :found(found) { best.is_bracketed(found, result.points, min_differences) }
+
   curve.interpret(@points(:hadamard), min_differences)
 }
 
 fn Analyzer.points(self, statistic: Statistic) -> List<Point> {
+  spec order = if statistic == :allan { 1 } else { 2 }
+
+  claim reports_exact_counts(result, @runs(), order)
+
+  proof averages_fill_the_run(@scales, scale_count - 1)
   var points = List<Point>()
   for level, scale in @scales {
+    invariant every point in points {
+      point.differences == differences_within(@runs(), point.window, order)
+    }
+
+    invariant every done in 0..level {
+      differences_within(@runs(), 1 << done, order) == 0
+        or any point in points { point.window == 1 << done }
+    }
+
     squares = scale.squares(statistic)
+    prove squares.count == differences_within(@runs(), 1 << level, order)
     if squares.count == 0 { continue }
     window = 1 << level
     points.push(Point {
@@ -103,4 +160,46 @@ fn Analyzer.points(self, statistic: Statistic) -> List<Point> {
   }
 
   points
+}
+
+// The rest of this file is only for the claims above, and is never compiled.
+
+// The length of each run so far, ending with the current one.
+pub spec fn Analyzer.runs(self) -> [Int] { @past_runs + [@run_length()] }
+
+// How many differences fit inside these runs. A first difference, of order 1, needs two whole
+// windows in a row, and a second difference needs three.
+pub spec fn differences_within(runs: [Int], window: Int, order: Int) -> Int {
+  if window < 1 { 0 } else { runs.sum(length => max(0, length / window - order)) }
+}
+
+// Whether each point has the right count, and each scale that has a difference has a point.
+pub spec fn reports_exact_counts(points: [Point], runs: [Int], order: Int) -> Bool {
+  (every point in points {
+    point.differences == differences_within(runs, point.window, order)
+  })
+    and every level in 0..scale_count {
+      differences_within(runs, 1 << level, order) == 0
+        or any point in points { point.window == 1 << level }
+    }
+}
+
+spec fn has_exact_counts(scale: Scale, window: Int, past_runs: [Int]) -> Bool {
+  scale.first.count == differences_within(past_runs, window, 1) + max(0, scale.averages - 1)
+    and scale.second.count == differences_within(past_runs, window, 2) + max(0, scale.averages - 2)
+}
+
+spec fn halves_at_each_level(scales: [Scale]) -> Bool {
+  every level in 1..scales.size { scales[level].averages == scales[level - 1].averages / 2 }
+}
+
+proof fn averages_fill_the_run(scales: [Scale], top: Int) {
+  require halves_at_each_level(scales), 0 <= top < scales.size <= scale_count
+
+  claim every level in 0..=top { scales[level].averages == scales[0].averages / (1 << level) }
+
+  if top > 0 {
+    averages_fill_the_run(scales, top - 1)
+    prove scales[top].averages == scales[0].averages / (1 << top) by { cases top }
+  }
 }
