@@ -32,6 +32,7 @@ pub fn Scale.add(edit self, average: F64) -> F64? {
   claim @first.count == old @first.count + Int(@averages > 1)
   claim @second.count == old @second.count + Int(@averages > 2)
   claim (result is not none) == (@averages % 2 == 0)
+  claim if (old self).is_zero() and average == 0.0 { @is_zero() and (result else 0.0) == 0.0 }
 
   previous = @latest
   step = average - previous
@@ -59,4 +60,9 @@ pub fn Scale.squares(self, statistic: Statistic) -> Squares {
 
 pub spec fn Scale.has_only_totals_of(self, other: Scale) -> Bool {
   identical(self, Scale { first: other.first, second: other.second })
+}
+
+// Whether every average so far was zero.
+pub spec fn Scale.is_zero(self) -> Bool {
+  @latest == 0.0 and @latest_step == 0.0 and @first.is_zero() and @second.is_zero()
 }

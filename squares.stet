@@ -18,6 +18,7 @@ pub fn Squares.new() -> Squares { Squares {} }
 // Adds the square of a term, whose magnitude has to be under 2^1023.
 pub fn Squares.add(edit self, term: F64) {
   claim @count == old @count + 1
+  claim if (old self).is_zero() and term == 0.0 { @is_zero() }
 
   if term.abs() > @unit { @raise_unit_above(term) }
 
@@ -42,5 +43,12 @@ fn Squares.raise_unit_above(edit self, term: F64) {
 pub fn Squares.root_mean(self, divisor: F64) -> F64 {
   require @count > 0
 
+  claim if @is_zero() and divisor >= 1.0 { result == 0.0 }
+
   (@sum / (F64(@count) * divisor)).sqrt() * @unit
+}
+
+// Whether only zeros have been added.
+pub spec fn Squares.is_zero(self) -> Bool {
+  @sum == 0.0 and @excess == 0.0 and @unit == F64.smallest_normal()
 }

@@ -61,6 +61,9 @@ pub type Analyzer {
 pub fn Analyzer.new(interval: F64) -> Analyzer fails BadInterval {
   claim succeeds == (0.0 < interval <= max_interval)
   claim if succeeds { result.runs() == [0] }
+  claim if succeeds {
+    every value: F64 { result.is_constant_at(value) }
+  }
 
   if not (0.0 < interval <= max_interval) { fail BadInterval { seconds: interval } }
   Analyzer { interval, scales: [Scale.new(); scale_count] }
@@ -69,6 +72,9 @@ pub fn Analyzer.new(interval: F64) -> Analyzer fails BadInterval {
 // Adds the next reading. It fails for one that's NaN, infinite or beyond `max_reading`. Such a
 // reading also counts as missing, so that a caller who carries on doesn't join its two neighbors.
 pub fn Analyzer.add(edit self, reading: F64) fails BadReading {
+  spec stays_constant = (old self).is_constant_at(reading)
+
+  claim if stays_constant { @is_constant_at(reading) }
   claim succeeds == (reading.abs() <= max_reading)
   claim if succeeds {
     @runs() == old @past_runs + [(old self).run_length() + 1]
@@ -91,6 +97,7 @@ pub fn Analyzer.add(edit self, reading: F64) fails BadReading {
     }
 
     invariant every at in 0..level { @scales[at].averages % 2 == 0 }
+    invariant if stays_constant { average == 0.0 and @is_flat() }
 
     average = @scales[level].add(average) else return
   }
@@ -99,6 +106,7 @@ pub fn Analyzer.add(edit self, reading: F64) fails BadReading {
 // Says that one or more readings are missing here. Averaging starts afresh with the next reading.
 pub fn Analyzer.mark_gap(edit self) {
   claim @runs() == (old self).runs() + [0]
+  claim if (old self).is_flat() { @is_flat() and @run_length() == 0 }
 
   // Nothing is kept of the earlier readings but the totals, so no later difference can use them.
   claim @origin == 0.0
@@ -117,6 +125,7 @@ pub fn Analyzer.run_length(self) -> Int { @scales[0].averages }
 // but no conclusion is drawn from them.
 pub fn Analyzer.allan(self, min_differences: Size = default_min_differences) -> Curve {
   claim reports_exact_counts(result.points, @runs(), 1)
+  claim if @is_flat() { result.points.all(point => point.deviation == 0.0) }
   claim if result.best is :found(found) { best.is_bracketed(found, result.points, min_differences) }
 
   curve.interpret(@points(:allan), min_differences)
@@ -125,6 +134,7 @@ pub fn Analyzer.allan(self, min_differences: Size = default_min_differences) -> 
 // Returns the Hadamard deviation so far. It uses second differences, so it ignores steady drift.
 pub fn Analyzer.hadamard(self, min_differences: Size = default_min_differences) -> Curve {
   claim reports_exact_counts(result.points, @runs(), 2)
+  claim if @is_flat() { result.points.all(point => point.deviation == 0.0) }
   claim if result.best is :found(found) { best.is_bracketed(found, result.points, min_differences) }
 
   curve.interpret(@points(:hadamard), min_differences)
@@ -134,6 +144,7 @@ fn Analyzer.points(self, statistic: Statistic) -> List<Point> {
   spec order = if statistic == :allan { 1 } else { 2 }
 
   claim reports_exact_counts(result, @runs(), order)
+  claim if @is_flat() { result.all(point => point.deviation == 0.0) }
 
   proof averages_fill_the_run(@scales, scale_count - 1)
   var points = List<Point>()
@@ -142,6 +153,7 @@ fn Analyzer.points(self, statistic: Statistic) -> List<Point> {
       point.differences == differences_within(@runs(), point.window, order)
     }
 
+    invariant if @is_flat() { points.all(point => point.deviation == 0.0) }
     invariant every done in 0..level {
       differences_within(@runs(), 1 << done, order) == 0
         or any point in points { point.window == 1 << done }
@@ -166,6 +178,16 @@ fn Analyzer.points(self, statistic: Statistic) -> List<Point> {
 
 // The length of each run so far, ending with the current one.
 pub spec fn Analyzer.runs(self) -> [Int] { @past_runs + [@run_length()] }
+
+// Whether no run so far has varied.
+pub spec fn Analyzer.is_flat(self) -> Bool {
+  every scale in @scales { scale.is_zero() }
+}
+
+// Whether that would still be so if `value` came next.
+pub spec fn Analyzer.is_constant_at(self, value: F64) -> Bool {
+  @is_flat() and (@run_length() == 0 or @origin == value)
+}
 
 // How many differences fit inside these runs. A first difference, of order 1, needs two whole
 // windows in a row, and a second difference needs three.
