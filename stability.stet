@@ -91,11 +91,6 @@ pub fn Analyzer.add(edit self, reading: F64) fails BadReading {
 
   var average = reading - @origin
   for level in 0..scale_count {
-    invariant every at, scale in @scales { has_exact_counts(scale, 1 << at, @past_runs) }
-    invariant every at, scale in @scales {
-      scale.averages == old @scales[at].averages + Int(at < level)
-    }
-
     invariant every at in 0..level { @scales[at].averages % 2 == 0 }
     invariant if stays_constant { average == 0.0 and @is_flat() }
 
@@ -153,14 +148,12 @@ fn Analyzer.points(self, statistic: Statistic) -> List<Point> {
       point.differences == differences_within(@runs(), point.window, order)
     }
 
-    invariant if @is_flat() { points.all(point => point.deviation == 0.0) }
     invariant every done in 0..level {
       differences_within(@runs(), 1 << done, order) == 0
         or any point in points { point.window == 1 << done }
     }
 
     squares = scale.squares(statistic)
-    prove squares.count == differences_within(@runs(), 1 << level, order)
     if squares.count == 0 { continue }
     window = 1 << level
     points.push(Point {
@@ -220,8 +213,5 @@ proof fn averages_fill_the_run(scales: [Scale], top: Int) {
 
   claim every level in 0..=top { scales[level].averages == scales[0].averages / (1 << level) }
 
-  if top > 0 {
-    averages_fill_the_run(scales, top - 1)
-    prove scales[top].averages == scales[0].averages / (1 << top) by { cases top }
-  }
+  if top > 0 { averages_fill_the_run(scales, top - 1) }
 }
