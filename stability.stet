@@ -74,8 +74,11 @@ pub fn Analyzer.new(interval: F64) -> Analyzer fails BadInterval {
 pub fn Analyzer.add(edit self, reading: F64) fails BadReading {
   spec stays_constant = (old self).is_constant_at(reading)
 
-  claim if stays_constant { @is_constant_at(reading) }
+  claim never allocates
   claim succeeds == (reading.abs() <= max_reading)
+  claim if stays_constant { @is_constant_at(reading) }
+
+  // The reading makes the current run longer, or else ends it.
   claim if succeeds {
     @runs() == old @past_runs + [(old self).run_length() + 1]
   } else {
@@ -100,6 +103,7 @@ pub fn Analyzer.add(edit self, reading: F64) fails BadReading {
 
 // Says that one or more readings are missing here. Averaging starts afresh with the next reading.
 pub fn Analyzer.mark_gap(edit self) {
+  claim never allocates
   claim @runs() == (old self).runs() + [0]
   claim if (old self).is_flat() { @is_flat() and @run_length() == 0 }
 
