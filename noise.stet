@@ -69,7 +69,8 @@ fn noise_by_doubling(points: [Point], min_differences: Int) -> List<Noise> {
 // Goes by one doubling alone.
 fn apparent_noise(shorter: Point, longer: Point, min_differences: Int) -> Noise {
   if longer.differences < min_differences { return :unclear }
-  if shorter.deviation == 0.0 and longer.deviation == 0.0 { return :quiet }
+  if shorter.is_quiet() and longer.is_quiet() { return :quiet }
+  if shorter.is_quiet() or longer.is_quiet() { return :unclear }
   nearest_noise(slope_between(shorter, longer))
 }
 

@@ -11,8 +11,14 @@ pub data Point {
 
   // Exactly how many differences the deviation was computed from.
   differences: Int,
-} where deviation >= 0.0 and differences >= 1
+
+  // About how much F64 rounding can add to the deviation. One that's no larger might really be 0.
+  resolution: F64 = 0.0,
+} where deviation >= 0.0 and differences >= 1 and resolution >= 0.0
 
 // A rough one-sigma error bar for the deviation. The true one depends a little on the kind of
 // noise.
-pub fn Point.error(self) -> F64 { @deviation / F64(@differences).sqrt() }
+pub fn Point.error(self) -> F64 { @deviation / F64(@differences).sqrt() + @resolution }
+
+// Whether the deviation is zero, apart from rounding.
+pub fn Point.is_quiet(self) -> Bool { @deviation <= @resolution }

@@ -21,6 +21,9 @@ pub type Scale {
   // The differences between neighboring averages, and the differences between those.
   pub readonly first: Squares = Squares.new(),
   pub readonly second: Squares = Squares.new(),
+
+  // The magnitude of the largest average in a difference, which sets the size of rounding errors.
+  peak: F64 = 0.0,
 }
 
 pub fn Scale.new() -> Scale { Scale {} }
@@ -36,7 +39,11 @@ pub fn Scale.add(edit self, average: F64) -> F64? {
 
   previous = @latest
   step = average - previous
-  if @averages >= 1 { @first.add(step) }
+  if @averages >= 1 {
+    @first.add(step)
+    @peak = max(@peak, max(previous.abs(), average.abs()))
+  }
+
   if @averages >= 2 { @second.add(step - @latest_step) }
   @latest = average
   @latest_step = step
@@ -51,6 +58,8 @@ pub fn Scale.restart(edit self) {
   @latest_step = 0.0
 }
 
+pub fn Scale.resolution(self) -> F64 { @peak * F64.epsilon() }
+
 pub fn Scale.squares(self, statistic: Statistic) -> Squares {
   match statistic {
     :allan => @first
@@ -59,7 +68,7 @@ pub fn Scale.squares(self, statistic: Statistic) -> Squares {
 }
 
 pub spec fn Scale.has_only_totals_of(self, other: Scale) -> Bool {
-  identical(self, Scale { first: other.first, second: other.second })
+  identical(self, Scale { first: other.first, second: other.second, peak: other.peak })
 }
 
 // Whether every average so far was zero.

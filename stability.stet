@@ -165,6 +165,7 @@ fn Analyzer.points(self, statistic: Statistic) -> List<Point> {
       tau: F64(window) * @interval,
       deviation: squares.root_mean(statistic.weight),
       differences: squares.count,
+      resolution: scale.resolution(),
     })
   }
 

@@ -25,3 +25,10 @@ test "the caller can choose how many differences are enough" {
   expect analyzer.allan(min_differences: 10).best is :found(Point { window: 16, .. })
   expect analyzer.hadamard(min_differences: 500).best == :too_little_data
 }
+
+test "nothing is concluded from the rounding errors of pure drift" {
+  rate = each(0.1, 0.37, -3.3, 1e-12)
+  curve = analyze(with_drift(List.filled(100_000, 0.0), rate)).hadamard()
+  expect curve.best == :no_gain
+  expect curve.stretches.map(stretch => stretch.noise) == [:quiet, :unclear]
+}

@@ -58,7 +58,9 @@ fn plain_curve(runs: [List<F64>], coefficients: [F64]) -> List<Point> {
 fn expect_same(points: [Point], plain: [Point]) {
   expect points.size == plain.size
   for at, point in points {
-    expect Point { ..point, deviation: plain[at].deviation } == plain[at]
+    expect point.window == plain[at].window and point.tau == plain[at].tau
+    expect point.differences == plain[at].differences
+    expect point.resolution < 1e-14
     expect point.deviation.is_near(plain[at].deviation, 1e-11)
   }
 }
