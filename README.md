@@ -1,2 +1,92 @@
 # stability
-A Stet package that computes Allan deviation at doubling averaging times from an endless stream of readings.
+How long is it worth averaging a clock or a sensor? This Stet package takes an endless stream of evenly spaced readings, and computes the Allan deviation at averaging times of 1, 2, 4, 8… readings. It also names the likely noise along that curve, and the best averaging time if there is one.
+
+An analyzer holds about 6 KB however long it runs, and a reading takes about 10 ns.
+
+## Using it
+In your project, run `stet add PATH/TO/THIS/FOLDER lab/stability`. Then:
+
+```stet
+import lab/stability { Analyzer }
+import random
+
+fn main() {
+  var analyzer = Analyzer.new(0.5), rng = random.new(1)  // A reading every 0.5 seconds.
+  for at in 0..2000 {
+    if at == 700 {
+      analyzer.mark_gap()  // This reading was lost.
+    } else {
+      analyzer.add(rng.normal() + 0.04 * F64(at))  // White noise and drift.
+    }
+  }
+
+  curve = analyzer.allan()
+  Console.print("{curve}")
+  if curve.best is :found(best) { Console.print("So average {best.window} readings.") }
+}
+```
+```text
+tau (s)  deviation  differences  up to the next row
+    0.5   9.958e-1         1997  white noise
+      1   6.821e-1          997  white noise
+      2   4.782e-1          497  one noise giving way to another
+      4   4.348e-1          247  one noise giving way to another
+      8   5.089e-1          122  drift
+     16   9.242e-1           59  unclear
+     32    1.818e0           28  unclear
+     64    3.630e0           13  unclear
+    128    7.254e0            5  unclear
+    256    1.450e1            1
+The best averaging time is 4 s.
+So average 8 readings.
+```
+demo/main.stet is a longer example, with a simulated gyroscope.
+
+| Call | What it does |
+|-|-|
+| `Analyzer.new(interval)` | Starts a stream. It fails unless the interval, in seconds, is above 0 and at most 1e280. |
+| `add(reading)` | Adds the next reading. One that's NaN, infinite or beyond ±1e300 fails, and also counts as missing. |
+| `mark_gap()` | Says that one or more readings are missing. Averaging starts afresh after it. |
+| `run_length()` | Says how many readings there have been since the last gap. |
+| `allan()` | Returns the Allan curve so far. You can go on adding readings. |
+| `hadamard()` | Returns the second-difference (Hadamard) curve, which ignores steady drift. |
+
+Readings are the values that you'd average, such as frequencies, rates or voltages. If you have a clock's time errors, add `(error - previous_error) / interval`.
+
+## Reading a curve
+**`points`** has each scale's `window` in readings, `tau` in seconds, `deviation` in the readings' unit, and count of `differences`. Averages don't overlap. A point's `error()` is a rough error bar, which is deviation / √differences plus its `resolution`, the size of rounding errors.
+
+A scale is *well supported* once it has 30 differences, and no conclusion is drawn from the others. To choose another number, write `allan(min_differences: 100)`.
+
+**`best`** is `:found(point)` for the lowest well-supported scale, if a shorter and a longer well-supported scale are both higher by more than the error bars. Otherwise it says why there's none: `:too_little_data`, `:no_gain` if averaging doesn't clearly help, or `:no_rise_yet` if it may go on helping.
+
+**`stretches`** splits the curve into ranges, each with a `from_tau`, a `to_tau` and a likely `noise`.
+
+| Noise | Slope on a log-log plot | Meaning |
+|-|-|-|
+| `:phase` | -1 | White or flicker phase noise, or quantization |
+| `:white` | -½ | Independent errors, which averaging reduces |
+| `:flicker` | 0 | A floor, also called bias instability |
+| `:random_walk` | +½ | The value wanders |
+| `:drift` | +1 | The value moves steadily. On the Hadamard curve, it's drift whose rate changes |
+| `:mixed` | | A short bend, where one noise gives way to another |
+| `:quiet` | | No variation beyond rounding |
+| `:unclear` | | Too few differences to tell, or a slope that fits none of these |
+
+The names go by slope alone, so a periodic disturbance, such as a daily temperature cycle, can look like drift on its way up and phase noise on its way down.
+
+## What's proved
+- Each scale's count is exactly the number of differences that fit between the gaps, and every scale that has a difference is on the curve.
+- After a gap or a refused reading, no difference is counted until enough new readings have come. A gap erases every earlier average, so no later difference can span it.
+- A constant stream has zero deviation on both curves, whatever its value and wherever its gaps are.
+- A best time is named only when it's well supported, and a higher well-supported scale lies on each side. No well-supported scale is lower.
+- Adding a reading or a gap allocates no memory.
+
+## What's only tested
+- The deviations' values. They're compared with NIST's published ones for the NBS test data, and with the textbook definition on generated streams with gaps. Other tests use extreme units, large offsets and 67 million readings.
+- That steady drift doesn't change the Hadamard curve, apart from rounding.
+- The error bars, and the reason that's given when there's no best time.
+- The noise names, on simulated noise of each kind. They're estimates, and can be wrong by chance.
+- The printed table.
+
+That a deviation is never negative or NaN is checked on every call.
