@@ -35,11 +35,7 @@ pub fn find_best(points: [Point], min_differences: Int) -> Best {
   claim if result is :found(best) { is_bracketed(best, points, min_differences) }
 
   // Nobody is told to average for a time that a well-supported scale beats.
-  claim if result is :found(best) {
-    every point in points {
-      if point.differences >= min_differences { point.deviation >= best.deviation }
-    }
-  }
+  claim if result is :found(best) { is_unbeaten(best, points, min_differences) }
 
   // A clear valley is never missed.
   claim if points.any(point => is_clear_valley(point, points, min_differences)) {
@@ -66,6 +62,12 @@ pub spec fn is_bracketed(best: Point, points: [Point], min_differences: Int) -> 
     and (any point in points {
       point.window > best.window and outranks(best, point, min_differences)
     })
+}
+
+pub spec fn is_unbeaten(best: Point, points: [Point], min_differences: Int) -> Bool {
+  every point in points {
+    if point.differences >= min_differences { point.deviation >= best.deviation }
+  }
 }
 
 spec fn outranks(best: Point, other: Point, min_differences: Int) -> Bool {

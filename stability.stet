@@ -126,6 +126,7 @@ pub fn Analyzer.allan(self, min_differences: Size = default_min_differences) -> 
   claim reports_exact_counts(result.points, @runs(), 1)
   claim if @is_flat() { result.points.all(point => point.deviation == 0.0) }
   claim if result.best is :found(found) { best.is_bracketed(found, result.points, min_differences) }
+  claim if result.best is :found(found) { best.is_unbeaten(found, result.points, min_differences) }
 
   curve.interpret(@points(:allan), min_differences)
 }
@@ -135,6 +136,7 @@ pub fn Analyzer.hadamard(self, min_differences: Size = default_min_differences) 
   claim reports_exact_counts(result.points, @runs(), 2)
   claim if @is_flat() { result.points.all(point => point.deviation == 0.0) }
   claim if result.best is :found(found) { best.is_bracketed(found, result.points, min_differences) }
+  claim if result.best is :found(found) { best.is_unbeaten(found, result.points, min_differences) }
 
   curve.interpret(@points(:hadamard), min_differences)
 }
