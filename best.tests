@@ -43,3 +43,12 @@ test "a curve that's short, flat or rising has no best time" {
   expect best_of([(0.0, 900), (0.0, 900), (0.0, 900)]) == :no_gain
   expect best_of([(1.0, 900), (2.0, 900), (4.0, 900)]) == :no_gain
 }
+
+test "each verdict is printed in its own words" {
+  point = Point { window: 8, tau: 0.25, deviation: 3.0, differences: 40 }
+  expect "{Best.found(point)}" == "The best averaging time is 0.25 s."
+  expect "{Best.too_little_data}" == "No best averaging time: too few scales are well supported."
+  expect "{Best.no_gain}" == "No best averaging time: averaging doesn't clearly help."
+  expect "{Best.no_rise_yet}"
+    == "No best averaging time: longer averages aren't clearly worse so far."
+}

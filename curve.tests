@@ -1,3 +1,5 @@
+import ./noise { Noise }
+
 test scientific {
   0.0      => "0.000e0"
   1.25e-11 => "1.250e-11"
@@ -27,5 +29,31 @@ test "an empty curve says why it has no best time" {
   expect "{interpret([], 30)}" == """
     tau (s)  deviation  differences  up to the next row
     No best averaging time: too few scales are well supported.
+    """
+}
+
+test "each noise is printed by its own name, on the rows where its stretch goes on" {
+  (noise, name) = each(
+    (Noise.phase, "phase or quantization noise"),
+    (Noise.white, "white noise"),
+    (Noise.flicker, "flicker noise"),
+    (Noise.random_walk, "random walk"),
+    (Noise.drift, "drift"),
+    (Noise.mixed, "one noise giving way to another"),
+    (Noise.quiet, "no noise"),
+    (Noise.unclear, "unclear"),
+  )
+
+  points = List.filled_by(3, level => {
+    Point { window: 1 << level, tau: F64(1 << level), deviation: 1.0, differences: 50 }
+  })
+
+  stretch = Stretch { from_tau: 1.0, to_tau: 4.0, noise }
+  expect "{Curve { points, stretches: [stretch], best: :no_gain }}" == """
+    tau (s)  deviation  differences  up to the next row
+          1    1.000e0           50  {name}
+          2    1.000e0           50  {name}
+          4    1.000e0           50
+    No best averaging time: averaging doesn't clearly help.
     """
 }
