@@ -1,0 +1,41 @@
+// How many differences a scale needs before anything is concluded from it.
+import stability { Curve, Stretch }
+import ./streams { analyze }
+
+// Returns a constant stream's two curves, where the third scale has this many differences.
+fn curves_with(differences: Size) -> List<Curve> {
+  [
+    analyze(List.filled(4 * (differences + 1), 0.1)).allan(),
+    analyze(List.filled(4 * (differences + 2), 0.1)).hadamard(),
+  ]
+}
+
+test "by default, 30 differences are enough" {
+  for curve in curves_with(30) {
+    expect curve.points[2].differences == 30
+    expect curve.best == :no_gain
+    expect curve.stretches[0] == Stretch { from_tau: 1.0, to_tau: 4.0, noise: :quiet }
+  }
+}
+
+test "by default, 29 differences are too few" {
+  for curve in curves_with(29) {
+    expect curve.points[2].differences == 29
+    expect curve.best == :too_little_data
+    expect curve.stretches[0] == Stretch { from_tau: 1.0, to_tau: 2.0, noise: :quiet }
+  }
+}
+
+test "the caller's number decides how far a noise is named" {
+  (enough, last_tau) = each((10, 64.0), (100, 8.0))
+  analyzer = analyze(List.filled_by(1024, at => F64(at)))
+  expect analyzer.allan(enough).stretches == [
+    Stretch { from_tau: 1.0, to_tau: last_tau, noise: :drift },
+    Stretch { from_tau: last_tau, to_tau: 512.0, noise: :unclear },
+  ]
+
+  expect analyzer.hadamard(enough).stretches == [
+    Stretch { from_tau: 1.0, to_tau: last_tau, noise: :quiet },
+    Stretch { from_tau: last_tau, to_tau: 256.0, noise: :unclear },
+  ]
+}
