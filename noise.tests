@@ -46,3 +46,34 @@ test "a poorly supported scale is unclear" {
 test "only a stretch that's zero at both ends is quiet" {
   expect noises([-F64.infinity(), 0.0]) == [:unclear, :quiet]
 }
+
+test "a slope that starts or ends in rounding errors names no noise" {
+  var points = curve_with([each(-1.0, -0.5, 0.0, 0.5, 1.0)], 1_000_000)
+  edit quiet = points[each(0, 1)]
+  quiet.resolution = quiet.deviation
+  expect noise_by_doubling(points, 30) == [:unclear]
+}
+
+test "the names change halfway between the noises' slopes, and end at ±1.5" {
+  expect noises([1.51, 1.49, 0.76, 0.74, 0.26, 0.24])
+    == [:unclear, :drift, :drift, :random_walk, :random_walk, :flicker]
+  expect noises([-0.24, -0.26, -0.74, -0.76, -1.49, -1.51])
+    == [:flicker, :white, :white, :phase, :phase, :unclear]
+}
+
+test "a bend needs a lower slope before it and a higher one after it" {
+  expect noises([-1.0, -0.5, 0.0]) == [:phase, :mixed, :flicker]
+  expect noises([0.5, 0.0, 0.5]) == [:random_walk, :flicker, :random_walk]
+  expect noises([-0.5, 0.0, -0.5]) == [:white, :flicker, :white]
+  expect noises([-0.5, 0.0, 2.0]) == [:white, :flicker, :unclear]
+  expect noises([-2.0, 0.0, 0.5]) == [:unclear, :flicker, :random_walk]
+}
+
+test "a doubling is judged by its longer scale's differences" {
+  var points = curve_with([-0.1], 200)
+  points[1].differences = 127  // Here 4.5 / sqrt(differences) falls below the change of 0.4.
+  expect noise_by_doubling(points, 30) == [:flicker]
+  expect noise_by_doubling(points, 128) == [:unclear]
+  points[1].differences = 126
+  expect noise_by_doubling(points, 30) == [:unclear]
+}
