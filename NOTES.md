@@ -5,6 +5,7 @@
 - **What is "worse"?** Higher by more than the two scales' error bars, so that chance alone seldom names a best time. The worse scales needn't be the best one's next neighbors, since many curves have a flat bottom.
 - **Do averages overlap?** No. This is the classic estimator, whose memory doesn't grow with the stream. The overlapping one has tighter error bars, but has to keep the readings.
 - **Where do averages start after a gap?** At the next reading, and not on the grid from before the gap. That uses as many readings as possible, and the gap's length doesn't matter.
+- **Is a deviation below the readings' own rounding real?** It's reported, but counts as no noise. Near 1e7, that's under 2.2e-9. Real noise can average down that far, but the rounding of a smooth signal looks the same, and doesn't reliably shrink with averaging. A caller who needs those scales can subtract the nominal value first.
 - **What is a reading?** A value that makes sense to average, such as a frequency, a rate or a voltage. A clock's time errors have to be turned into frequencies first.
 
 ## Rules that must always hold
@@ -21,4 +22,4 @@
 - One or two doublings whose slope is between a lower one before and a higher one after are `mixed`. So a flicker floor in a valley has to last three doublings to be named.
 - A change of noise is `unclear` while the slope is within 4.5 / sqrt(differences) of the last noise that was named. Before the first point, the noise is presumed to be white.
 - If scales tie for lowest, the shortest is the best.
-- A deviation no larger than its point's `resolution` is reported as computed, but counts as no noise. The resolution is 2^-52 times the farthest that one of the scale's averages got from its run's first reading.
+- A deviation no larger than its point's `resolution` is reported as computed, but counts as no noise. The resolution is 2^-52 times the largest |reading| + |reading - its run's first reading| among the readings that the point used, and at least 2^-1074.

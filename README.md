@@ -54,7 +54,9 @@ demo/main.stet is a longer example, with a simulated gyroscope.
 Readings are the values that you'd average, such as frequencies, rates or voltages. If you have a clock's time errors, add `(error - previous_error) / interval`.
 
 ## Reading a curve
-**`points`** has each scale's `window` in readings, `tau` in seconds, `deviation` in the readings' unit, and count of `differences`. Averages don't overlap. A point's `error()` is a rough error bar, which is deviation / √differences plus its `resolution`, the size of rounding errors.
+**`points`** has each scale's `window` in readings, `tau` in seconds, `deviation` in the readings' unit, and count of `differences`. Averages don't overlap. A point's `error()` is a rough error bar, which is deviation / √differences plus its `resolution`.
+
+The resolution is about how much F64 rounding can add, in the readings themselves and in their averages. It's 2 to 7 parts in 1e16 of the largest reading that the point used. A deviation that's no larger is reported, but counts as no noise. If yours may be that small, give each reading as its difference from a nominal value.
 
 A scale is *well supported* once it has 30 differences, and no conclusion is drawn from the others. To choose another number, write `allan(min_differences: 100)`.
 
@@ -70,7 +72,7 @@ A scale is *well supported* once it has 30 differences, and no conclusion is dra
 | `:random_walk` | +½ | The value wanders |
 | `:drift` | +1 | The value moves steadily. On the Hadamard curve, it's drift whose rate changes |
 | `:mixed` | | A short bend, where one noise gives way to another |
-| `:quiet` | | No variation beyond rounding |
+| `:quiet` | | No more variation than rounding could cause |
 | `:unclear` | | Too few differences to tell, or a slope that fits none of these |
 
 The names go by slope alone, so a periodic disturbance, such as a daily temperature cycle, can look like drift on its way up and phase noise on its way down.

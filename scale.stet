@@ -22,15 +22,16 @@ pub type Scale {
   pub readonly first: Squares = Squares.new(),
   pub readonly second: Squares = Squares.new(),
 
-  // The magnitude of the largest average in a difference, which sets the size of rounding errors.
-  peak: F64 = 0.0,
+  // The largest magnitude behind any of those differences, which sets the size of rounding errors.
+  first_peak: F64 = 0.0,
+  second_peak: F64 = 0.0,
 }
 
 pub fn Scale.new() -> Scale { Scale {} }
 
 // Takes the next average. Every second one completes a pair, whose mean is returned, since that's
-// the next average at twice this scale.
-pub fn Scale.add(edit self, average: F64) -> F64? {
+// the next average at twice this scale. `peak` is the largest magnitude since the last gap.
+pub fn Scale.add(edit self, average: F64, peak: F64) -> F64? {
   claim @averages == old @averages + 1
   claim @first.count == old @first.count + Int(@averages > 1)
   claim @second.count == old @second.count + Int(@averages > 2)
@@ -41,10 +42,14 @@ pub fn Scale.add(edit self, average: F64) -> F64? {
   step = average - previous
   if @averages >= 1 {
     @first.add(step)
-    @peak = max(@peak, max(previous.abs(), average.abs()))
+    if peak > @first_peak { @first_peak = peak }
   }
 
-  if @averages >= 2 { @second.add(step - @latest_step) }
+  if @averages >= 2 {
+    @second.add(step - @latest_step)
+    if peak > @second_peak { @second_peak = peak }
+  }
+
   @latest = average
   @latest_step = step
   @averages += 1
@@ -58,7 +63,15 @@ pub fn Scale.restart(edit self) {
   @latest_step = 0.0
 }
 
-pub fn Scale.resolution(self) -> F64 { @peak * F64.epsilon() }
+pub fn Scale.resolution(self, statistic: Statistic) -> F64 {
+  peak = match statistic {
+    :allan => @first_peak
+    :hadamard => @second_peak
+  }
+
+  // Below the smallest normal number, F64s get no closer together.
+  max(peak, F64.smallest_normal()) * F64.epsilon()
+}
 
 pub fn Scale.squares(self, statistic: Statistic) -> Squares {
   match statistic {
@@ -68,7 +81,12 @@ pub fn Scale.squares(self, statistic: Statistic) -> Squares {
 }
 
 pub spec fn Scale.has_only_totals_of(self, other: Scale) -> Bool {
-  identical(self, Scale { first: other.first, second: other.second, peak: other.peak })
+  identical(self, Scale {
+    first: other.first,
+    second: other.second,
+    first_peak: other.first_peak,
+    second_peak: other.second_peak,
+  })
 }
 
 // Whether every average so far was zero.

@@ -48,6 +48,10 @@ pub type Analyzer {
   // The first reading since the last gap, which is subtracted from every reading. Otherwise a large
   // offset, such as an oscillator's 10 MHz, would round away the differences between long averages.
   origin: F64 = 0.0,
+
+  // The largest |reading| + |reading - origin| since the last gap. A reading was rounded in
+  // proportion to the first before it got here, and its averages are in proportion to the second.
+  peak: F64 = 0.0,
   scales: [Scale; scale_count],
 
   // A run is a series of readings with none missing. These are the lengths of those that have
@@ -93,11 +97,12 @@ pub fn Analyzer.add(edit self, reading: F64) fails BadReading {
   if @run_length() == 0 { @origin = reading }
 
   var average = reading - @origin
+  @peak = max(@peak, reading.abs() + average.abs())
   for level in 0..scale_count {
     invariant every at in 0..level { @scales[at].averages % 2 == 0 }
     invariant if stays_constant { average == 0.0 and @is_flat() }
 
-    average = @scales[level].add(average) else return
+    average = @scales[level].add(average, @peak) else return
   }
 }
 
@@ -109,11 +114,13 @@ pub fn Analyzer.mark_gap(edit self) {
 
   // Nothing is kept of the earlier readings but the totals, so no later difference can use them.
   claim @origin == 0.0
+    and @peak == 0.0
     and every level, scale in @scales { scale.has_only_totals_of(old @scales[level]) }
 
   proof averages_fill_the_run(@scales, scale_count - 1)
   @past_runs = proof_only(@runs())
   @origin = 0.0
+  @peak = 0.0
   for edit scale in @scales { scale.restart() }
 }
 
@@ -167,7 +174,7 @@ fn Analyzer.points(self, statistic: Statistic) -> List<Point> {
       tau: F64(window) * @interval,
       deviation: squares.root_mean(statistic.weight),
       differences: squares.count,
-      resolution: scale.resolution(),
+      resolution: scale.resolution(statistic),
     })
   }
 

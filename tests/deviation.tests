@@ -1,5 +1,5 @@
 import stability { Analyzer, BadInterval, BadReading, max_interval, max_reading }
-import ./streams { analyze, white_noise, with_drift }
+import ./streams { analyze, measured, white_noise, with_drift }
 
 // The NBS test data. The deviations that it should give are published in NIST SP 1065, section 12.
 const nbs_readings = [892.0, 809.0, 823.0, 798.0, 671.0, 644.0, 883.0, 903.0, 677.0]
@@ -60,7 +60,11 @@ test "a large offset costs no accuracy" {
   // Floats near 2^52 are whole numbers, so the readings are exact, but their averages wouldn't be.
   readings = white_noise(2, 1024).map(reading => reading.round())
   shifted = readings.map(reading => reading + F64(3 << 51))
-  expect analyze(shifted).allan() == analyze(readings).allan()
+  expect measured(analyze(shifted).allan()) == measured(analyze(readings).allan())
+  expect measured(analyze(shifted).hadamard()) == measured(analyze(readings).hadamard())
+
+  // There, noise of this size could be the readings' own rounding.
+  expect analyze(shifted).allan().points.all(point => point.is_quiet())
 }
 
 test "the largest readings and interval don't overflow" {

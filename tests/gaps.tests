@@ -34,7 +34,7 @@ test "readings that are all isolated give no curve" {
 fn plain_curve(runs: [List<F64>], coefficients: [F64]) -> List<Point> {
   var points = List<Point>(), window = 1
   loop {
-    var differences = List<F64>()
+    var differences = List<F64>(), peak = 0.0
     for run in runs {
       averages = List.filled_by(run.size / window, at => {
         run[at * window..(at + 1) * window].sum() / F64(window)
@@ -44,13 +44,23 @@ fn plain_curve(runs: [List<F64>], coefficients: [F64]) -> List<Point> {
         var difference = 0.0
         for at, coefficient in coefficients { difference += coefficient * averages[start + at] }
         differences.push(difference)
+        for reading in run[start * window..(start + coefficients.size) * window] {
+          peak = max(peak, reading.abs() + (reading - run[0]).abs())
+        }
       }
     }
 
     if differences.is_empty() { return points }
     mean_square = differences.sum(each => each * each) / F64(differences.size)
     deviation = (mean_square / coefficients.sum(each => each * each)).sqrt()
-    points.push(Point { window, tau: F64(window), deviation, differences: differences.size })
+    points.push(Point {
+      window,
+      tau: F64(window),
+      deviation,
+      differences: differences.size,
+      resolution: peak.ldexp(-52),
+    })
+
     window *= 2
   }
 }
@@ -60,7 +70,7 @@ fn expect_same(points: [Point], plain: [Point]) {
   for at, point in points {
     expect point.window == plain[at].window and point.tau == plain[at].tau
     expect point.differences == plain[at].differences
-    expect point.resolution < 1e-14
+    expect point.resolution == plain[at].resolution
     expect point.deviation.is_near(plain[at].deviation, 1e-11)
   }
 }

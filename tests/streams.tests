@@ -1,11 +1,16 @@
 // Streams and helpers that several tests share.
 import random
-import stability { Analyzer }
+import stability { Analyzer, Curve, Point }
 
 pub fn analyze(readings: [F64], interval: F64 = 1.0) -> Analyzer {
   var analyzer = Analyzer.new(interval)
   for reading in readings { analyzer.add(reading) }
   analyzer
+}
+
+// A curve's points without their resolution, which depends on the size of the readings.
+pub fn measured(curve: Curve) -> List<Point> {
+  curve.points.map(point => Point { ..point, resolution: 0.0 })
 }
 
 pub fn white_noise(seed: Int, count: Size) -> List<F64> {

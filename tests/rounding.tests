@@ -1,0 +1,63 @@
+// Nothing is concluded from variation that F64 rounding could have caused.
+import random
+import stability { Curve }
+import ./streams { analyze, white_noise, with_drift }
+
+fn ramp(start: F64, rate: F64, count: Size) -> List<F64> {
+  with_drift(List.filled(count, start), rate)
+}
+
+fn expect_no_conclusion(curve: Curve) {
+  expect curve.points.filter(point => not point.is_quiet()) == []
+  expect curve.best == :no_gain
+  expect curve.stretches.map(stretch => stretch.noise) == [:quiet, :unclear]
+}
+
+test "nothing is concluded from the rounding of readings that drift from an offset" {
+  (start, rate) = each((1e7, 0.001), (-1e7, 0.37), (1e7, 1e-12), (-5e3, 0.1), (1e299, 1e285))
+  expect_no_conclusion(analyze(ramp(start, rate, 100_000)).hadamard())
+}
+
+test "nothing is concluded from the rounding of subnormal readings" {
+  readings = ramp(0.0, 0.37, 1000).map(reading => reading * 1e-320)
+  expect_no_conclusion(analyze(readings).hadamard())
+}
+
+test "nothing is concluded from any ramp" (seed: u32) {
+  var rng = random.new(seed)
+  for _ in 0..10 {
+    start = rng.normal().ldexp(rng.below(2000) - 1040)
+    rate = start * rng.normal().ldexp(4 - rng.below(66))
+    expect_no_conclusion(analyze(ramp(start, rate, 600)).hadamard())
+  }
+}
+
+test "noise is named until it averages down to the readings' rounding" {
+  // F64s near 1e7 are 1.9e-9 apart. This noise averages down to 1.25e-9 at 256 readings.
+  curve = analyze(white_noise(0, 16384).map(noise => 1e7 + 2e-8 * noise)).allan()
+  expect curve.stretches.map(stretch => (stretch.noise, stretch.to_tau))
+    == [(:white, 64.0), (:unclear, 128.0), (:quiet, 512.0), (:unclear, 8192.0)]
+}
+
+test "an offset changes no conclusion while the noise is well above its rounding" {
+  readings = with_drift(white_noise(each(0..4), 8192), 1.0 / 64.0)
+  shifted = analyze(readings.map(reading => 1e7 + 1e-6 * reading)).allan()
+  expect shifted.stretches == analyze(readings).allan().stretches
+  expect shifted.best is :found(best) and best.window == 16
+}
+
+test "the rounding of earlier readings is remembered when later ones are small" {
+  var analyzer = analyze(ramp(each(0.0, 1e7), 0.37, 10_000))
+  analyzer.mark_gap()
+  for _ in 0..10_000 { analyzer.add(0.0) }
+  expect_no_conclusion(analyzer.hadamard())
+}
+
+test "huge readings don't hide the noise at scales that never use them" {
+  var analyzer = analyze(List.filled(each(1, 2), 9.9e37))
+  analyzer.mark_gap()
+  noise = white_noise(0, 1000)
+  for reading in noise { analyzer.add(reading) }
+  expect analyzer.allan().points[1..] == analyze(noise).allan().points[1..]
+  expect analyzer.hadamard() == analyze(noise).hadamard()
+}
