@@ -81,6 +81,7 @@ pub fn Analyzer.add(edit self, reading: F64) fails BadReading {
   claim never allocates
   claim succeeds == (reading.abs() <= max_reading)
   claim if stays_constant { @is_constant_at(reading) }
+  claim if fails { @has_only_totals_of(old self) }
 
   // The reading makes the current run longer, or else ends it.
   claim if succeeds {
@@ -111,11 +112,7 @@ pub fn Analyzer.mark_gap(edit self) {
   claim never allocates
   claim @runs() == (old self).runs() + [0]
   claim if (old self).is_flat() { @is_flat() and @run_length() == 0 }
-
-  // Nothing is kept of the earlier readings but the totals, so no later difference can use them.
-  claim @origin == 0.0
-    and @peak == 0.0
-    and every level, scale in @scales { scale.has_only_totals_of(old @scales[level]) }
+  claim @has_only_totals_of(old self)
 
   proof averages_fill_the_run(@scales, scale_count - 1)
   @past_runs = proof_only(@runs())
@@ -185,6 +182,14 @@ fn Analyzer.points(self, statistic: Statistic) -> List<Point> {
 
 // The length of each run so far, ending with the current one.
 pub spec fn Analyzer.runs(self) -> [Int] { @past_runs + [@run_length()] }
+
+// Whether nothing is kept of the earlier readings but the totals, so that no later difference can
+// use them.
+pub spec fn Analyzer.has_only_totals_of(self, earlier: Analyzer) -> Bool {
+  @origin == 0.0
+    and @peak == 0.0
+    and every level, scale in @scales { scale.has_only_totals_of(earlier.scales[level]) }
+}
 
 // Whether no run so far has varied.
 pub spec fn Analyzer.is_flat(self) -> Bool {
