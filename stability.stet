@@ -60,11 +60,12 @@ pub type Analyzer {
 }
   claim halves_at_each_level(@scales)
   claim every level, scale in @scales { has_exact_counts(scale, 1 << level, @past_runs) }
+  claim every method { identical(@interval, old @interval) }
 
 // Starts a stream whose readings are `interval` seconds apart.
 pub fn Analyzer.new(interval: F64) -> Analyzer fails BadInterval {
   claim succeeds == (0.0 < interval <= max_interval)
-  claim if succeeds { result.runs() == [0] }
+  claim if succeeds { result.runs() == [0] and result.interval == interval }
   claim if succeeds {
     every value: F64 { result.is_constant_at(value) }
   }
@@ -127,6 +128,7 @@ pub fn Analyzer.run_length(self) -> Int { @scales[0].averages }
 // Returns the Allan deviation so far. Scales with fewer than `min_differences` are on the curve,
 // but no conclusion is drawn from them.
 pub fn Analyzer.allan(self, min_differences: Size = default_min_differences) -> Curve {
+  claim has_doubling_times(result.points, @interval)
   claim reports_exact_counts(result.points, @runs(), 1)
   claim if @is_flat() { result.points.all(point => point.deviation == 0.0) }
   claim if result.best is :found(found) { best.is_bracketed(found, result.points, min_differences) }
@@ -137,6 +139,7 @@ pub fn Analyzer.allan(self, min_differences: Size = default_min_differences) -> 
 
 // Returns the Hadamard deviation so far. It uses second differences, so it ignores steady drift.
 pub fn Analyzer.hadamard(self, min_differences: Size = default_min_differences) -> Curve {
+  claim has_doubling_times(result.points, @interval)
   claim reports_exact_counts(result.points, @runs(), 2)
   claim if @is_flat() { result.points.all(point => point.deviation == 0.0) }
   claim if result.best is :found(found) { best.is_bracketed(found, result.points, min_differences) }
@@ -148,12 +151,16 @@ pub fn Analyzer.hadamard(self, min_differences: Size = default_min_differences) 
 fn Analyzer.points(self, statistic: Statistic) -> List<Point> {
   spec order = if statistic == :allan { 1 } else { 2 }
 
+  claim has_doubling_times(result, @interval)
   claim reports_exact_counts(result, @runs(), order)
   claim if @is_flat() { result.all(point => point.deviation == 0.0) }
 
   proof averages_fill_the_run(@scales, scale_count - 1)
   var points = List<Point>()
   for level, scale in @scales {
+    invariant has_doubling_times(points, @interval)
+    invariant points.size <= level
+    invariant points.size == level or differences_within(@runs(), 1 << level, order) == 0
     invariant every point in points {
       point.differences == differences_within(@runs(), point.window, order)
     }
@@ -163,6 +170,7 @@ fn Analyzer.points(self, statistic: Statistic) -> List<Point> {
         or any point in points { point.window == 1 << done }
     }
 
+    proof longer_windows_fit_less(@runs(), 1 << level, order)
     squares = scale.squares(statistic)
     if squares.count == 0 { continue }
     window = 1 << level
@@ -207,6 +215,13 @@ pub spec fn differences_within(runs: [Int], window: Int, order: Int) -> Int {
   if window < 1 { 0 } else { runs.sum(length => max(0, length / window - order)) }
 }
 
+// Whether the windows are 1, 2, 4 and so on, and each averaging time is its window's.
+pub spec fn has_doubling_times(points: [Point], interval: F64) -> Bool {
+  every level, point in points {
+    point.window == 1 << level and identical(point.tau, F64(point.window) * interval)
+  }
+}
+
 // Whether each point has the right count, and each scale that has a difference has a point.
 pub spec fn reports_exact_counts(points: [Point], runs: [Int], order: Int) -> Bool {
   (every point in points {
@@ -233,4 +248,10 @@ proof fn averages_fill_the_run(scales: [Scale], top: Int) {
   claim every level in 0..=top { scales[level].averages == scales[0].averages / (1 << level) }
 
   if top > 0 { averages_fill_the_run(scales, top - 1) }
+}
+
+proof fn longer_windows_fit_less(runs: [Int], window: Int, order: Int) {
+  require window >= 1, order >= 0
+
+  claim 0 <= differences_within(runs, 2 * window, order) <= differences_within(runs, window, order)
 }
