@@ -32,10 +32,11 @@ pub fn Scale.new() -> Scale { Scale {} }
 // Takes the next average. Every second one completes a pair, whose mean is returned, since that's
 // the next average at twice this scale. `peak` is the largest magnitude since the last gap.
 pub fn Scale.add(edit self, average: F64, peak: F64) -> F64? {
-  claim @averages == old @averages + 1
+  claim @is_after(old self, average)
   claim @first.count == old @first.count + Int(@averages > 1)
   claim @second.count == old @second.count + Int(@averages > 2)
   claim (result is not none) == (@averages % 2 == 0)
+  claim if result is some(mean) { identical(mean, (old @latest + average) / 2.0) }
   claim if (old self).is_zero() and average == 0.0 { @is_zero() and (result else 0.0) == 0.0 }
 
   previous = @latest
@@ -78,6 +79,28 @@ pub fn Scale.squares(self, statistic: Statistic) -> Squares {
     :allan => @first
     :hadamard => @second
   }
+}
+
+// Whether this is `earlier` with one more average, and with each difference that ends at it.
+pub spec fn Scale.is_after(self, earlier: Scale, average: F64) -> Bool {
+  step = average - earlier.latest
+  has_first = if @averages > 1 {
+    @first.is_after(earlier.first, step)
+  } else {
+    identical(@first, earlier.first)
+  }
+
+  has_second = if @averages > 2 {
+    @second.is_after(earlier.second, step - earlier.latest_step)
+  } else {
+    identical(@second, earlier.second)
+  }
+
+  @averages == earlier.averages + 1
+    and identical(@latest, average)
+    and identical(@latest_step, step)
+    and has_first
+    and has_second
 }
 
 pub spec fn Scale.has_only_totals_of(self, other: Scale) -> Bool {

@@ -1,8 +1,8 @@
 // A running sum of squares that stays accurate for any number of terms, of any size.
 
-pub type Squares {
-  pub readonly count: Int = 0,
+pub type Squares { pub readonly count: Int = 0, total: Total = Total {} }
 
+type Total {
   // Terms are divided by this power of two before they're squared, so that huge ones don't overflow
   // and tiny ones don't vanish.
   unit: F64 = F64.smallest_normal(),
@@ -17,9 +17,14 @@ pub fn Squares.new() -> Squares { Squares {} }
 
 // Adds the square of a term, whose magnitude has to be under 2^1023.
 pub fn Squares.add(edit self, term: F64) {
-  claim @count == old @count + 1
+  claim @is_after(old self, term)
   claim if (old self).is_zero() and term == 0.0 { @is_zero() }
 
+  @total.add(term)
+  @count += 1
+}
+
+fn Total.add(edit self, term: F64) {
   if term.abs() > @unit { @raise_unit_above(term) }
 
   scaled = term / @unit
@@ -27,10 +32,9 @@ pub fn Squares.add(edit self, term: F64) {
   sum = @sum + square
   @excess = (sum - @sum) - square
   @sum = sum
-  @count += 1
 }
 
-fn Squares.raise_unit_above(edit self, term: F64) {
+fn Total.raise_unit_above(edit self, term: F64) {
   (_, exponent) = term.frexp()
   unit = F64(1).ldexp(exponent)
   ratio = @unit / unit
@@ -45,10 +49,23 @@ pub fn Squares.root_mean(self, divisor: F64) -> F64 {
 
   claim if @is_zero() and divisor >= 1.0 { result == 0.0 }
 
-  (@sum / (F64(@count) * divisor)).sqrt() * @unit
+  @total.root_over(F64(@count) * divisor)
+}
+
+fn Total.root_over(self, divisor: F64) -> F64 { (@sum / divisor).sqrt() * @unit }
+
+// Whether this is `earlier` with one more term.
+pub spec fn Squares.is_after(self, earlier: Squares, term: F64) -> Bool {
+  @count == earlier.count + 1 and identical(@total, earlier.total.plus(term))
+}
+
+// Claims use the code's own sum, so they say which terms are in it. Its accuracy is only tested.
+fn Total.plus(take self, term: F64) -> Total {
+  @add(term)
+  self
 }
 
 // Whether only zeros have been added.
 pub spec fn Squares.is_zero(self) -> Bool {
-  @sum == 0.0 and @excess == 0.0 and @unit == F64.smallest_normal()
+  @total.sum == 0.0 and @total.excess == 0.0 and @total.unit == F64.smallest_normal()
 }
