@@ -1,4 +1,5 @@
 // What is kept for one averaging time.
+import ./definition { averages, first_differences, second_differences, steps }
 import ./squares { Squares }
 
 // The weight is the sum of the squares of a difference's coefficients, which are (1, -1) or
@@ -13,7 +14,7 @@ type Count = Int where it >= 0
 pub type Scale {
   // How many averages have been completed since the last gap.
   pub readonly averages: Count = 0,
-  latest: F64 = 0.0,
+  pub readonly latest: F64 = 0.0,
 
   // The latest average minus the one before it.
   latest_step: F64 = 0.0,
@@ -101,6 +102,24 @@ pub spec fn Scale.is_after(self, earlier: Scale, average: F64) -> Bool {
     and identical(@latest_step, step)
     and has_first
     and has_second
+}
+
+// Whether this is what the scale at `level` should hold, partway through `run`.
+pub spec fn Scale.follows(self, level: Int, past_runs: [List<F64>], run: [F64]) -> Bool {
+  @has_taken(
+    averages(run, level),
+    first_differences(past_runs, level),
+    second_differences(past_runs, level),
+  )
+}
+
+// Whether it has taken these averages since the last gap, and these differences before it.
+pub spec fn Scale.has_taken(self, values: [F64], first: [F64], second: [F64]) -> Bool {
+  @averages == values.size
+    and (values.size < 1 or identical(@latest, values[values.size - 1]))
+    and (values.size < 2 or identical(@latest_step, steps(values)[values.size - 2]))
+    and @first.holds(first + steps(values))
+    and @second.holds(second + steps(steps(values)))
 }
 
 pub spec fn Scale.has_only_totals_of(self, other: Scale) -> Bool {

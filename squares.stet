@@ -59,6 +59,16 @@ pub spec fn Squares.is_after(self, earlier: Squares, term: F64) -> Bool {
   @count == earlier.count + 1 and identical(@total, earlier.total.plus(term))
 }
 
+// Whether exactly these terms have been added, in this order.
+pub spec fn Squares.holds(self, terms: [F64]) -> Bool {
+  @count == terms.size and identical(@total, total_of(terms))
+}
+
+spec fn total_of(terms: [F64]) -> Total {
+  last = terms.last() else return Total {}
+  total_of(terms[..terms.size - 1]).plus(last)
+}
+
 // Claims use the code's own sum, so they say which terms are in it. Its accuracy is only tested.
 fn Total.plus(take self, term: F64) -> Total {
   @add(term)

@@ -3,8 +3,11 @@
 
 pub module
 
+part proofs/stability
+
 import ./best
 import ./curve
+import ./definition { averages, first_differences, pair_means, second_differences, steps }
 import ./noise
 import ./point
 import ./scale { Scale, Statistic }
@@ -54,18 +57,22 @@ pub type Analyzer {
   peak: F64 = 0.0,
   scales: [Scale; scale_count],
 
-  // A run is a series of readings with none missing. These are the lengths of those that have
-  // ended.
-  past_runs: ProofOnly<List<Int>> = proof_only([]),
+  // A run is a series of readings with none missing. These are the runs that have ended, and the
+  // current one.
+  past_runs: ProofOnly<List<List<F64>>> = proof_only([]),
+  run: ProofOnly<List<F64>> = proof_only([]),
 }
-  claim halves_at_each_level(@scales)
-  claim every level, scale in @scales { has_exact_counts(scale, 1 << level, @past_runs) }
+  claim @run.size == 0 or identical(@origin, @run[0])
+  claim every level, scale in @scales { scale.follows(level, @past_runs, @run) }
   claim every method { identical(@interval, old @interval) }
 
 // Starts a stream whose readings are `interval` seconds apart.
 pub fn Analyzer.new(interval: F64) -> Analyzer fails BadInterval {
   claim succeeds == (0.0 < interval <= max_interval)
-  claim if succeeds { result.runs() == [0] and result.interval == interval }
+  claim if succeeds {
+    identical(result.readings(), [[]]) and result.interval == interval
+  }
+
   claim if succeeds {
     every value: F64 { result.is_constant_at(value) }
   }
@@ -86,9 +93,9 @@ pub fn Analyzer.add(edit self, reading: F64) fails BadReading {
 
   // The reading makes the current run longer, or else ends it.
   claim if succeeds {
-    @runs() == old @past_runs + [(old self).run_length() + 1]
+    identical(@readings(), old @past_runs + [old @run + [reading]])
   } else {
-    @runs() == (old self).runs() + [0]
+    identical(@readings(), (old self).readings() + [[]])
   }
 
   if not (reading.abs() <= max_reading) {
@@ -100,30 +107,59 @@ pub fn Analyzer.add(edit self, reading: F64) fails BadReading {
 
   var average = reading - @origin
   @peak = max(@peak, reading.abs() + average.abs())
+  spec earlier = @run
+  @run = proof_only(earlier + [reading])
+  proof one_more_reading(earlier, reading)
   for level in 0..scale_count {
-    invariant every at in 0..level { @scales[at].averages % 2 == 0 }
+    invariant every at in 0..level { @scales[at].follows(at, @past_runs, @run) }
+    invariant every at in level..scale_count { @scales[at].follows(at, @past_runs, earlier) }
+    invariant identical(averages(@run, level), averages(earlier, level) + [average])
     invariant if stays_constant { average == 0.0 and @is_flat() }
 
-    average = @scales[level].add(average, @peak) else return
+    spec before = @scales[level]
+    mean = @scales[level].add(average, @peak)
+    proof takes_one_more(
+      before,
+      @scales[level],
+      averages(earlier, level),
+      average,
+      first_differences(@past_runs, level),
+      second_differences(@past_runs, level),
+    )
+    proof one_more_to_pair(averages(earlier, level), average)
+    prove @scales[level].follows(level, @past_runs, @run)
+    prove if mean is none {
+      every above in level + 1..scale_count {
+        identical(averages(@run, above), averages(earlier, above))
+      }
+    } by {
+      longer_averages_agree(@run, earlier, level + 1, scale_count)
+    }
+
+    average = mean else return
   }
 }
 
 // Says that one or more readings are missing here. Averaging starts afresh with the next reading.
 pub fn Analyzer.mark_gap(edit self) {
   claim never allocates
-  claim @runs() == (old self).runs() + [0]
+  claim identical(@readings(), (old self).readings() + [[]])
   claim if (old self).is_flat() { @is_flat() and @run_length() == 0 }
   claim @has_only_totals_of(old self)
 
-  proof averages_fill_the_run(@scales, scale_count - 1)
-  @past_runs = proof_only(@runs())
+  @past_runs = proof_only(@past_runs + [@run])
+  @run = proof_only([])
   @origin = 0.0
   @peak = 0.0
   for edit scale in @scales { scale.restart() }
 }
 
 // How many readings have been added since the last gap.
-pub fn Analyzer.run_length(self) -> Int { @scales[0].averages }
+pub fn Analyzer.run_length(self) -> Int {
+  claim result == @run.size
+
+  @scales[0].averages
+}
 
 // Returns the Allan deviation so far. Scales with fewer than `min_differences` are on the curve,
 // but no conclusion is drawn from them.
@@ -155,7 +191,6 @@ fn Analyzer.points(self, statistic: Statistic) -> List<Point> {
   claim reports_exact_counts(result, @runs(), order)
   claim if @is_flat() { result.all(point => point.deviation == 0.0) }
 
-  proof averages_fill_the_run(@scales, scale_count - 1)
   var points = List<Point>()
   for level, scale in @scales {
     invariant has_doubling_times(points, @interval)
@@ -171,7 +206,9 @@ fn Analyzer.points(self, statistic: Statistic) -> List<Point> {
     }
 
     proof longer_windows_fit_less(@runs(), 1 << level, order)
+    proof differences_fill_the_runs(@readings(), level)
     squares = scale.squares(statistic)
+    prove squares.count == differences_within(@runs(), 1 << level, order)
     if squares.count == 0 { continue }
     window = 1 << level
     points.push(Point {
@@ -188,8 +225,11 @@ fn Analyzer.points(self, statistic: Statistic) -> List<Point> {
 
 // The rest of this file is only for the claims above, and is never compiled.
 
-// The length of each run so far, ending with the current one.
-pub spec fn Analyzer.runs(self) -> [Int] { @past_runs + [@run_length()] }
+// Each run so far, ending with the current one.
+pub spec fn Analyzer.readings(self) -> [List<F64>] { @past_runs + [@run] }
+
+// The length of each of those.
+pub spec fn Analyzer.runs(self) -> [Int] { @readings().map(run => run.size) }
 
 // Whether nothing is kept of the earlier readings but the totals, so that no later difference can
 // use them.
@@ -231,27 +271,4 @@ pub spec fn reports_exact_counts(points: [Point], runs: [Int], order: Int) -> Bo
       differences_within(runs, 1 << level, order) == 0
         or any point in points { point.window == 1 << level }
     }
-}
-
-spec fn has_exact_counts(scale: Scale, window: Int, past_runs: [Int]) -> Bool {
-  scale.first.count == differences_within(past_runs, window, 1) + max(0, scale.averages - 1)
-    and scale.second.count == differences_within(past_runs, window, 2) + max(0, scale.averages - 2)
-}
-
-spec fn halves_at_each_level(scales: [Scale]) -> Bool {
-  every level in 1..scales.size { scales[level].averages == scales[level - 1].averages / 2 }
-}
-
-proof fn averages_fill_the_run(scales: [Scale], top: Int) {
-  require halves_at_each_level(scales), 0 <= top < scales.size <= scale_count
-
-  claim every level in 0..=top { scales[level].averages == scales[0].averages / (1 << level) }
-
-  if top > 0 { averages_fill_the_run(scales, top - 1) }
-}
-
-proof fn longer_windows_fit_less(runs: [Int], window: Int, order: Int) {
-  require window >= 1, order >= 0
-
-  claim 0 <= differences_within(runs, 2 * window, order) <= differences_within(runs, window, order)
 }

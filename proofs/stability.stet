@@ -1,0 +1,65 @@
+// The lemmas behind the claims in stability.stet.
+part of stability
+
+proof fn differences_fill_the_runs(runs: [List<F64>], level: Int) {
+  require 0 <= level < scale_count
+
+  spec lengths = runs.map(run => run.size)
+
+  claim first_differences(runs, level).size == differences_within(lengths, 1 << level, 1)
+  claim second_differences(runs, level).size == differences_within(lengths, 1 << level, 2)
+
+  if runs.size > 0 { differences_fill_the_runs(runs[..runs.size - 1], level) }
+}
+
+proof fn longer_windows_fit_less(runs: [Int], window: Int, order: Int) {
+  require window >= 1, order >= 0
+
+  claim 0 <= differences_within(runs, 2 * window, order) <= differences_within(runs, window, order)
+}
+
+proof fn one_more_step(values: [F64], next: F64) {
+  claim identical(
+    steps(values + [next]),
+    if values.size == 0 { [] } else { steps(values) + [next - values[values.size - 1]] },
+  )
+}
+
+proof fn takes_one_more(
+  before: Scale,
+  after: Scale,
+  values: [F64],
+  next: F64,
+  first: [F64],
+  second: [F64],
+) {
+  require before.has_taken(values, first, second), after.is_after(before, next)
+
+  claim after.has_taken(values + [next], first, second)
+
+  one_more_step(values, next)
+  if values.size > 0 { one_more_step(steps(values), next - values[values.size - 1]) }
+}
+
+proof fn one_more_reading(run: [F64], reading: F64) {
+  claim identical(averages(run + [reading], 0), averages(run, 0) + [reading - (run + [reading])[0]])
+}
+
+proof fn one_more_to_pair(values: [F64], next: F64) {
+  claim identical(
+    pair_means(values + [next]),
+    if values.size % 2 == 0 {
+      pair_means(values)
+    } else {
+      pair_means(values) + [(values[values.size - 1] + next) / 2.0]
+    },
+  )
+}
+
+proof fn longer_averages_agree(one: [F64], other: [F64], level: Int, top: Int) {
+  require 0 <= level, identical(averages(one, level), averages(other, level))
+
+  claim every above in level..=top { identical(averages(one, above), averages(other, above)) }
+
+  if top > level { longer_averages_agree(one, other, level, top - 1) }
+}
