@@ -1,5 +1,14 @@
-// Which differences the deviations are made of, given every reading. This is only for claims, and
-// is never compiled. Its arithmetic rounds as F64s do.
+// What the deviations are, given every reading. This is only for claims, and is never compiled. Its
+// arithmetic rounds as F64s do.
+import ./squares { root_mean_square }
+
+pub spec fn allan_deviation(runs: [List<F64>], level: Int) -> F64 {
+  root_mean_square(first_differences(runs, level), 2.0)
+}
+
+pub spec fn hadamard_deviation(runs: [List<F64>], level: Int) -> F64 {
+  root_mean_square(second_differences(runs, level), 6.0)
+}
 
 // The differences between neighboring averages of 2^level readings. Each lies within one run.
 pub spec fn first_differences(runs: [List<F64>], level: Int) -> [F64] {

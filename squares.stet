@@ -64,6 +64,11 @@ pub spec fn Squares.holds(self, terms: [F64]) -> Bool {
   @count == terms.size and identical(@total, total_of(terms))
 }
 
+// What `root_mean` returns once these terms have been added.
+pub spec fn root_mean_square(terms: [F64], divisor: F64) -> F64 {
+  total_of(terms).root_over(F64(terms.size) * divisor)
+}
+
 spec fn total_of(terms: [F64]) -> Total {
   last = terms.last() else return Total {}
   total_of(terms[..terms.size - 1]).plus(last)

@@ -7,7 +7,10 @@ part proofs/stability
 
 import ./best
 import ./curve
-import ./definition { averages, first_differences, pair_means, second_differences, steps }
+import ./definition {
+  allan_deviation, averages, first_differences, hadamard_deviation, pair_means, second_differences,
+  steps,
+}
 import ./noise
 import ./point
 import ./scale { Scale, Statistic }
@@ -166,6 +169,10 @@ pub fn Analyzer.run_length(self) -> Int {
 pub fn Analyzer.allan(self, min_differences: Size = default_min_differences) -> Curve {
   claim has_doubling_times(result.points, @interval)
   claim reports_exact_counts(result.points, @runs(), 1)
+  claim every level, point in result.points {
+    identical(point.deviation, allan_deviation(@readings(), level))
+  }
+
   claim if @is_flat() { result.points.all(point => point.deviation == 0.0) }
   claim if result.best is :found(found) { best.is_bracketed(found, result.points, min_differences) }
   claim if result.best is :found(found) { best.is_unbeaten(found, result.points, min_differences) }
@@ -177,6 +184,10 @@ pub fn Analyzer.allan(self, min_differences: Size = default_min_differences) -> 
 pub fn Analyzer.hadamard(self, min_differences: Size = default_min_differences) -> Curve {
   claim has_doubling_times(result.points, @interval)
   claim reports_exact_counts(result.points, @runs(), 2)
+  claim every level, point in result.points {
+    identical(point.deviation, hadamard_deviation(@readings(), level))
+  }
+
   claim if @is_flat() { result.points.all(point => point.deviation == 0.0) }
   claim if result.best is :found(found) { best.is_bracketed(found, result.points, min_differences) }
   claim if result.best is :found(found) { best.is_unbeaten(found, result.points, min_differences) }
@@ -189,11 +200,13 @@ fn Analyzer.points(self, statistic: Statistic) -> List<Point> {
 
   claim has_doubling_times(result, @interval)
   claim reports_exact_counts(result, @runs(), order)
+  claim has_deviations_of(result, @readings(), statistic)
   claim if @is_flat() { result.all(point => point.deviation == 0.0) }
 
   var points = List<Point>()
   for level, scale in @scales {
     invariant has_doubling_times(points, @interval)
+    invariant has_deviations_of(points, @readings(), statistic)
     invariant points.size <= level
     invariant points.size == level or differences_within(@runs(), 1 << level, order) == 0
     invariant every point in points {
@@ -271,4 +284,13 @@ pub spec fn reports_exact_counts(points: [Point], runs: [Int], order: Int) -> Bo
       differences_within(runs, 1 << level, order) == 0
         or any point in points { point.window == 1 << level }
     }
+}
+
+spec fn has_deviations_of(points: [Point], runs: [List<F64>], statistic: Statistic) -> Bool {
+  every level, point in points {
+    match statistic {
+      :allan => identical(point.deviation, allan_deviation(runs, level))
+      :hadamard => identical(point.deviation, hadamard_deviation(runs, level))
+    }
+  }
 }
