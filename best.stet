@@ -25,6 +25,7 @@ pub Best is Shown {
 // Whether the error bars are apart. A bare comparison would find a best time in the chance wiggles
 // of a flat curve.
 fn is_clearly_worse(point: Point, than: Point) -> Bool {
+  claim result == is_apart_above(point, than)
   claim if result { point.deviation > than.deviation }
 
   point.deviation - point.error() > than.deviation + than.error()
@@ -37,6 +38,8 @@ pub fn find_best(points: [Point], min_differences: Int) -> Best {
   // Nobody is told to average for a time that a well-supported scale beats.
   claim if result is :found(best) { is_unbeaten(best, points, min_differences) }
 
+  claim has_right_reason(result, points, min_differences)
+
   // A clear valley is never missed.
   claim if points.any(point => is_clear_valley(point, points, min_differences)) {
     result is :found(_)
@@ -47,6 +50,12 @@ pub fn find_best(points: [Point], min_differences: Int) -> Best {
 
   lowest = supported.min_by(point => point.deviation) else never
   worse = supported.filter(point => is_clearly_worse(point, lowest))
+  prove any point in points { identical(point, lowest) }
+  prove is_lowest(lowest, points, min_differences)
+  prove beats_a_shorter(lowest, points, min_differences)
+    == worse.any(point => point.window < lowest.window)
+  prove beats_a_longer(lowest, points, min_differences)
+    == worse.any(point => point.window > lowest.window)
   if not worse.any(point => point.window < lowest.window) { return :no_gain }
   if not worse.any(point => point.window > lowest.window) { return :no_rise_yet }
   :found(lowest)
@@ -56,12 +65,8 @@ pub fn find_best(points: [Point], min_differences: Int) -> Best {
 pub spec fn is_bracketed(best: Point, points: [Point], min_differences: Int) -> Bool {
   best.differences >= min_differences
     and (any point in points { identical(point, best) })
-    and (any point in points {
-      point.window < best.window and outranks(best, point, min_differences)
-    })
-    and (any point in points {
-      point.window > best.window and outranks(best, point, min_differences)
-    })
+    and beats_a_shorter(best, points, min_differences)
+    and beats_a_longer(best, points, min_differences)
 }
 
 pub spec fn is_unbeaten(best: Point, points: [Point], min_differences: Int) -> Bool {
@@ -70,8 +75,55 @@ pub spec fn is_unbeaten(best: Point, points: [Point], min_differences: Int) -> B
   }
 }
 
+// Whether the reason for naming no best time is true of the curve.
+pub spec fn has_right_reason(best: Best, points: [Point], min_differences: Int) -> Bool {
+  if points.count(point => point.differences >= min_differences) < 3 {
+    return best is :too_little_data
+  }
+
+  match best {
+    :found(_) => true
+    :too_little_data => false
+    :no_gain => any low in points {
+      is_lowest(low, points, min_differences) and not beats_a_shorter(low, points, min_differences)
+    }
+    :no_rise_yet => any low in points {
+      is_lowest(low, points, min_differences)
+        and beats_a_shorter(low, points, min_differences)
+        and not beats_a_longer(low, points, min_differences)
+    }
+  }
+}
+
+spec fn is_lowest(low: Point, points: [Point], min_differences: Int) -> Bool {
+  low.differences >= min_differences and is_unbeaten(low, points, min_differences)
+}
+
+spec fn beats_a_shorter(low: Point, points: [Point], min_differences: Int) -> Bool {
+  any point in points {
+    point.window < low.window and outranks(low, point, min_differences)
+  }
+}
+
+spec fn beats_a_longer(low: Point, points: [Point], min_differences: Int) -> Bool {
+  any point in points {
+    point.window > low.window and outranks(low, point, min_differences)
+  }
+}
+
 spec fn outranks(best: Point, other: Point, min_differences: Int) -> Bool {
-  other.differences >= min_differences and other.deviation > best.deviation
+  other.differences >= min_differences
+    and other.deviation > best.deviation
+    and is_apart_above(other, best)
+}
+
+// Whether one error bar is wholly above the other. This spells out `Point.error`, to check that
+// too.
+spec fn is_apart_above(high: Point, low: Point) -> Bool {
+  opaque
+
+  high.deviation - (high.deviation / F64(high.differences).sqrt() + high.resolution)
+    > low.deviation + (low.deviation / F64(low.differences).sqrt() + low.resolution)
 }
 
 // Whether `low` is below every other well-supported point, and clearly below one on each side.
@@ -79,6 +131,6 @@ spec fn is_clear_valley(low: Point, points: [Point], min_differences: Int) -> Bo
   supported = points.filter(point => point.differences >= min_differences)
   low.differences >= min_differences
     and (every point in supported { identical(point, low) or point.deviation > low.deviation })
-    and (any point in supported { point.window < low.window and is_clearly_worse(point, low) })
-    and (any point in supported { point.window > low.window and is_clearly_worse(point, low) })
+    and (any point in supported { point.window < low.window and is_apart_above(point, low) })
+    and (any point in supported { point.window > low.window and is_apart_above(point, low) })
 }

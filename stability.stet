@@ -176,6 +176,7 @@ pub fn Analyzer.allan(self, min_differences: Size = default_min_differences) -> 
   claim if @is_flat() { result.points.all(point => point.deviation == 0.0) }
   claim if result.best is :found(found) { best.is_bracketed(found, result.points, min_differences) }
   claim if result.best is :found(found) { best.is_unbeaten(found, result.points, min_differences) }
+  claim best.has_right_reason(result.best, result.points, min_differences)
 
   curve.interpret(@points(:allan), min_differences)
 }
@@ -191,6 +192,7 @@ pub fn Analyzer.hadamard(self, min_differences: Size = default_min_differences) 
   claim if @is_flat() { result.points.all(point => point.deviation == 0.0) }
   claim if result.best is :found(found) { best.is_bracketed(found, result.points, min_differences) }
   claim if result.best is :found(found) { best.is_unbeaten(found, result.points, min_differences) }
+  claim best.has_right_reason(result.best, result.points, min_differences)
 
   curve.interpret(@points(:hadamard), min_differences)
 }
