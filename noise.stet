@@ -29,14 +29,25 @@ const slope_margin = 3.0 * 1.5
 
 // Splits a curve into stretches, which run without a break from its first point to its last.
 pub fn find_stretches(points: [Point], min_differences: Int) -> List<Stretch> {
+  claim has_evidence(result, points, min_differences)
+
   var stretches = List<Stretch>()
+  spec var start = 0  // The point where the last stretch begins.
   for at, noise in noise_by_doubling(points, min_differences) {
+    invariant has_evidence(stretches, points, min_differences)
+    invariant if stretches.last() is some(open) {
+      rests_on(open, points, start, at, min_differences)
+    }
+
     to_tau = points[at + 1].tau
     if edit stretches.last() is some(last) and last.noise == noise {
       last.to_tau = to_tau
     } else {
       stretches.push(Stretch { from_tau: points[at].tau, to_tau, noise })
+      spec start = at
     }
+
+    prove rests_on(stretches[stretches.size - 1], points, start, at + 1, min_differences)
   }
 
   stretches
@@ -44,6 +55,11 @@ pub fn find_stretches(points: [Point], min_differences: Int) -> List<Stretch> {
 
 // Returns the likely noise between each point and the next.
 fn noise_by_doubling(points: [Point], min_differences: Int) -> List<Noise> {
+  claim result.size == max(points.size - 1, 0)
+  claim every at, noise in result {
+    may_be_called(noise, points[at], points[at + 1], min_differences)
+  }
+
   if points.is_empty() { return [] }
   apparent = List.filled_by(points.size - 1, at => {
     apparent_noise(points[at], points[at + 1], min_differences)
@@ -51,6 +67,11 @@ fn noise_by_doubling(points: [Point], min_differences: Int) -> List<Noise> {
 
   var likely = List<Noise>(), established = presumed_noise
   for at, noise in apparent {
+    invariant likely.size == at
+    invariant every done in 0..at {
+      may_be_called(likely[done], points[done], points[done + 1], min_differences)
+    }
+
     if is_in_bend(apparent, at) {
       likely.push(:mixed)
     } else if noise.slope is none or noise == established {
@@ -68,6 +89,8 @@ fn noise_by_doubling(points: [Point], min_differences: Int) -> List<Noise> {
 
 // Goes by one doubling alone.
 fn apparent_noise(shorter: Point, longer: Point, min_differences: Int) -> Noise {
+  claim may_be_called(result, shorter, longer, min_differences)
+
   if longer.differences < min_differences { return :unclear }
   if shorter.is_quiet() and longer.is_quiet() { return :quiet }
   if shorter.is_quiet() or longer.is_quiet() { return :unclear }
@@ -79,6 +102,8 @@ fn slope_between(shorter: Point, longer: Point) -> F64 {
 }
 
 fn nearest_noise(slope: F64) -> Noise {
+  claim result != :quiet
+
   // None of these noises is so steep. A periodic signal can be, where its cycles average out.
   if slope.abs() > 1.5 { return :unclear }
   Noise.all.min_by(noise => ((noise.slope else F64.infinity()) - slope).abs()) else never
@@ -104,4 +129,40 @@ fn is_in_bend(noises: [Noise], at: Int) -> Bool {
 
 fn has_lower_slope(noise: Noise, than: Noise) -> Bool {
   noise.slope is some(low) and than.slope is some(high) and low < high
+}
+
+// Whether each stretch runs from one point to a later one, over doublings that can bear its name.
+pub spec fn has_evidence(stretches: [Stretch], points: [Point], min_differences: Int) -> Bool {
+  every stretch in stretches {
+    any end in 0..points.size {
+      any start in 0..end { rests_on(stretch, points, start, end, min_differences) }
+    }
+  }
+}
+
+spec fn rests_on(
+  stretch: Stretch,
+  points: [Point],
+  start: Int,
+  end: Int,
+  min_differences: Int,
+) -> Bool {
+  0 <= start < end < points.size
+    and identical(stretch.from_tau, points[start].tau)
+    and identical(stretch.to_tau, points[end].tau)
+    and every at in start..end {
+      may_be_called(stretch.noise, points[at], points[at + 1], min_differences)
+    }
+}
+
+// Nothing is concluded from a poorly supported scale, no noise is read into rounding errors, and
+// nothing larger is called quiet.
+spec fn may_be_called(noise: Noise, shorter: Point, longer: Point, min_differences: Int) -> Bool {
+  if noise == :unclear { return true }
+  if longer.differences < min_differences { return false }
+  if noise == :quiet {
+    shorter.deviation <= shorter.resolution and longer.deviation <= longer.resolution
+  } else {
+    shorter.deviation > shorter.resolution and longer.deviation > longer.resolution
+  }
 }
