@@ -1,15 +1,5 @@
 import stability { Analyzer, BadReading, Point }
-import ./streams { analyze, white_noise }
-
-fn analyze_runs(runs: [List<F64>]) -> Analyzer {
-  var analyzer = Analyzer.new(1.0)
-  for run in runs {
-    for reading in run { analyzer.add(reading) }
-    analyzer.mark_gap()
-  }
-
-  analyzer
-}
+import ./streams { analyze, analyze_runs, white_noise }
 
 test "a jump during a gap isn't seen" {
   analyzer = analyze_runs([List.filled(13, 0.1), [], List.filled(1, 7.0), List.filled(8, -1e9)])

@@ -8,6 +8,16 @@ pub fn analyze(readings: [F64], interval: F64 = 1.0) -> Analyzer {
   analyzer
 }
 
+pub fn analyze_runs(runs: [List<F64>]) -> Analyzer {
+  var analyzer = Analyzer.new(1.0)
+  for run in runs {
+    for reading in run { analyzer.add(reading) }
+    analyzer.mark_gap()
+  }
+
+  analyzer
+}
+
 // A curve's points without their resolution, which depends on the size of the readings.
 pub fn measured(curve: Curve) -> List<Point> {
   curve.points.map(point => Point { ..point, resolution: 0.0 })

@@ -1,0 +1,47 @@
+// Steady drift doesn't change the Hadamard curve, whatever the offset and wherever the gaps are.
+import ./streams { analyze, analyze_runs, measured, white_noise, with_drift }
+
+// The readings between two gaps, which have their own offset and rate of drift.
+data Run { length: u8, seed: u32, offset: i32, rate: i16 }
+
+fn drifting(readings: [F64], offset: F64, rate: F64) -> List<F64> {
+  with_drift(readings, rate).map(reading => offset + reading)
+}
+
+fn whole_noise(seed: Int, count: Size) -> List<F64> {
+  white_noise(seed, count).map(noise => (100.0 * noise).round())
+}
+
+test "where nothing is rounded, drift changes no bit of the Hadamard curve" (runs: List<Run>) {
+  steady = runs.map(run => whole_noise(run.seed, run.length))
+  moved =
+    List.filled_by(runs.size, at => drifting(steady[at], F64(runs[at].offset), F64(runs[at].rate)))
+  expect measured(analyze_runs(moved).hadamard()) == measured(analyze_runs(steady).hadamard())
+}
+
+test "otherwise it moves each point by no more than its resolution" (runs: List<Run>) {
+  steady = runs.map(run => white_noise(run.seed, run.length))
+  moved = List.filled_by(runs.size, at => {
+    drifting(steady[at], F64(runs[at].offset) / 3.0, F64(runs[at].rate) / 700.0)
+  })
+
+  expected = analyze_runs(steady).hadamard().points
+  points = analyze_runs(moved).hadamard().points
+  expect points.size == expected.size
+  for level, point in points {
+    expect point.differences == expected[level].differences
+
+    // Both streams' results are rounded.
+    expect point.deviation.is_near(
+      expected[level].deviation,
+      point.resolution + expected[level].resolution,
+    )
+  }
+}
+
+test "drift changes none of the long scales either" {
+  steady = whole_noise(0, 100_000)
+  points = measured(analyze(drifting(steady, 1e10, -37.0)).hadamard())
+  expect points.size == 16
+  expect points == measured(analyze(steady).hadamard())
+}
