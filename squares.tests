@@ -23,3 +23,18 @@ test "small terms still count after a large sum" {
   for _ in 0..4096 { squares.add(1.0) }
   expect squares.total.sum * squares.total.unit * squares.total.unit == F64((1 << 54) + 4096)
 }
+
+test "a long sum's rounding isn't magnified when a larger term comes" {
+  large = each(1e2, 1e3, 1e30)
+  squares = squares_of(List.filled(100_000, 0.1) + [large])
+  exact = ((1000.0 + large * large) / 100_001.0).sqrt()
+  expect squares.root_mean(1.0).is_near(exact, 2.0 * F64.epsilon() * exact)
+}
+
+test "it matches a sum in exact integers, in any unit" (first: i32, rest: List<i32>, power: i8) {
+  terms = [first] + rest
+  unit = F64(1).ldexp(7 * Int(power))
+  exact = (F64(terms.sum(term => i128(term) * i128(term))) / F64(terms.size)).sqrt()
+  root = squares_of(terms.map(term => F64(term) * unit)).root_mean(1.0)
+  expect (root / unit).is_near(exact, 4.0 * F64.epsilon() * exact)
+}

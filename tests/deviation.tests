@@ -89,8 +89,13 @@ test "a reading that would spoil the sums is refused" {
   expect analyzer.allan() == analyze(nbs_readings).allan()
 }
 
+fn refusal(interval: F64, reading: F64) -> Text {
+  _ = analyze([reading], interval) catch problem { return "{problem}" }
+  ""
+}
+
 test "a refusal says what was given and what's allowed" {
-  expect "{BadInterval { seconds: -1.0 }}"
+  expect refusal(-1.0, 0.0)
     == "the interval is -1 seconds, but has to be above 0 and at most 1e+280"
-  expect "{BadReading { reading: -2e300 }}" == "the reading -2e+300 isn't a number within ±1e+300"
+  expect refusal(1.0, -2e300) == "the reading -2e+300 isn't a number within ±1e+300"
 }

@@ -19,7 +19,7 @@ test "nothing is concluded from the rounding of readings that drift from an offs
 }
 
 test "nothing is concluded from the rounding of subnormal readings" {
-  readings = ramp(0.0, 0.37, 1000).map(reading => reading * 1e-320)
+  readings = ramp(0.0, 0.037 * F64(each(1..50)), 200).map(reading => reading * 5e-324)
   expect_no_conclusion(analyze(readings).hadamard())
 }
 
