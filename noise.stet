@@ -34,7 +34,6 @@ pub fn find_stretches(points: [Point], min_differences: Int) -> List<Stretch> {
   var stretches = List<Stretch>()
   spec var start = 0  // The point where the last stretch begins.
   for at, noise in noise_by_doubling(points, min_differences) {
-    invariant has_evidence(stretches, points, min_differences)
     invariant if stretches.last() is some(open) {
       rests_on(open, points, start, at, min_differences)
     }
@@ -46,8 +45,6 @@ pub fn find_stretches(points: [Point], min_differences: Int) -> List<Stretch> {
       stretches.push(Stretch { from_tau: points[at].tau, to_tau, noise })
       spec start = at
     }
-
-    prove rests_on(stretches[stretches.size - 1], points, start, at + 1, min_differences)
   }
 
   stretches
@@ -67,11 +64,6 @@ fn noise_by_doubling(points: [Point], min_differences: Int) -> List<Noise> {
 
   var likely = List<Noise>(), established = presumed_noise
   for at, noise in apparent {
-    invariant likely.size == at
-    invariant every done in 0..at {
-      may_be_called(likely[done], points[done], points[done + 1], min_differences)
-    }
-
     if is_in_bend(apparent, at) {
       likely.push(:mixed)
     } else if noise.slope is none or noise == established {

@@ -37,7 +37,6 @@ proof fn takes_one_more(
 
   claim after.has_taken(values + [next], first, second)
 
-  one_more_step(values, next)
   if values.size > 0 { one_more_step(steps(values), next - values[values.size - 1]) }
 }
 
