@@ -121,24 +121,7 @@ pub fn Analyzer.add(edit self, reading: F64) fails BadReading {
 
     spec before = @scales[level]
     mean = @scales[level].add(average, @peak)
-    proof takes_one_more(
-      before,
-      @scales[level],
-      averages(earlier, level),
-      average,
-      first_differences(@past_runs, level),
-      second_differences(@past_runs, level),
-    )
-    proof one_more_to_pair(averages(earlier, level), average)
-    prove @scales[level].follows(level, @past_runs, @run)
-    prove if mean is none {
-      every above in level + 1..scale_count {
-        identical(averages(@run, above), averages(earlier, above))
-      }
-    } by {
-      longer_averages_agree(@run, earlier, level + 1, scale_count)
-    }
-
+    proof passes_on_the_mean(before, @scales[level], level, @past_runs, earlier, @run, average)
     average = mean else return
   }
 }

@@ -62,3 +62,36 @@ proof fn longer_averages_agree(one: [F64], other: [F64], level: Int, top: Int) {
 
   if top > level { longer_averages_agree(one, other, level, top - 1) }
 }
+
+// A reading has turned the run `earlier` into `run`, and has completed an average at this level.
+// Either that completes one at the next level too, or no longer average changes.
+proof fn passes_on_the_mean(
+  before: Scale,
+  after: Scale,
+  level: Int,
+  past_runs: [List<F64>],
+  earlier: [F64],
+  run: [F64],
+  average: F64,
+) {
+  require level >= 0, identical(averages(run, level), averages(earlier, level) + [average])
+  require before.follows(level, past_runs, earlier), after.is_after(before, average)
+
+  claim after.follows(level, past_runs, run)
+  claim if after.averages % 2 == 0 {
+    identical(
+      averages(run, level + 1),
+      averages(earlier, level + 1) + [(before.latest + average) / 2.0],
+    )
+  } else {
+    every above in level + 1..scale_count {
+      identical(averages(run, above), averages(earlier, above))
+    }
+  }
+
+  first = first_differences(past_runs, level)
+  second = second_differences(past_runs, level)
+  takes_one_more(before, after, averages(earlier, level), average, first, second)
+  one_more_to_pair(averages(earlier, level), average)
+  if after.averages % 2 != 0 { longer_averages_agree(run, earlier, level + 1, scale_count) }
+}
