@@ -29,11 +29,14 @@ const slope_margin = 3.0 * 1.5
 
 // Splits a curve into stretches, which run without a break from its first point to its last.
 pub fn find_stretches(points: [Point], min_differences: Int) -> List<Stretch> {
+  claim covers(result, points)
   claim has_evidence(result, points, min_differences)
 
   var stretches = List<Stretch>()
   spec var start = 0  // The point where the last stretch begins.
   for at, noise in noise_by_doubling(points, min_differences) {
+    invariant stretches.is_empty() == (at == 0)
+    invariant at == 0 or covers(stretches, points[..at + 1])
     invariant if stretches.last() is some(open) {
       rests_on(open, points, start, at, min_differences)
     }
@@ -121,6 +124,17 @@ fn is_in_bend(noises: [Noise], at: Int) -> Bool {
 
 fn has_lower_slope(noise: Noise, than: Noise) -> Bool {
   noise.slope is some(low) and than.slope is some(high) and low < high
+}
+
+// Whether the stretches run without a break from the first point to the last.
+pub spec fn covers(stretches: [Stretch], points: [Point]) -> Bool {
+  if points.size < 2 { return stretches.size == 0 }
+  stretches.size > 0
+    and identical(stretches[0].from_tau, points[0].tau)
+    and identical(stretches[stretches.size - 1].to_tau, points[points.size - 1].tau)
+    and every at in 1..stretches.size {
+      identical(stretches[at].from_tau, stretches[at - 1].to_tau)
+    }
 }
 
 // Whether each stretch runs from one point to a later one, over doublings that can bear its name.
