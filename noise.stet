@@ -35,7 +35,6 @@ pub fn find_stretches(points: [Point], min_differences: Int) -> List<Stretch> {
   var stretches = List<Stretch>()
   spec var start = 0  // The point where the last stretch begins.
   for at, noise in noise_by_doubling(points, min_differences) {
-    invariant stretches.is_empty() == (at == 0)
     invariant at == 0 or covers(stretches, points[..at + 1])
     invariant if stretches.last() is some(open) {
       rests_on(open, points, start, at, min_differences)

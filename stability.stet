@@ -112,10 +112,8 @@ pub fn Analyzer.add(edit self, reading: F64) fails BadReading {
   @peak = max(@peak, reading.abs() + average.abs())
   spec earlier = @run
   @run = proof_only(earlier + [reading])
-  proof one_more_reading(earlier, reading)
   for level in 0..scale_count {
     invariant every at in 0..level { @scales[at].follows(at, @past_runs, @run) }
-    invariant every at in level..scale_count { @scales[at].follows(at, @past_runs, earlier) }
     invariant identical(averages(@run, level), averages(earlier, level) + [average])
     invariant if stays_constant { average == 0.0 and @is_flat() }
 

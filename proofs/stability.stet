@@ -40,10 +40,6 @@ proof fn takes_one_more(
   if values.size > 0 { one_more_step(steps(values), next - values[values.size - 1]) }
 }
 
-proof fn one_more_reading(run: [F64], reading: F64) {
-  claim identical(averages(run + [reading], 0), averages(run, 0) + [reading - (run + [reading])[0]])
-}
-
 proof fn one_more_to_pair(values: [F64], next: F64) {
   claim identical(
     pair_means(values + [next]),
@@ -53,14 +49,6 @@ proof fn one_more_to_pair(values: [F64], next: F64) {
       pair_means(values) + [(values[values.size - 1] + next) / 2.0]
     },
   )
-}
-
-proof fn longer_averages_agree(one: [F64], other: [F64], level: Int, top: Int) {
-  require 0 <= level, identical(averages(one, level), averages(other, level))
-
-  claim every above in level..=top { identical(averages(one, above), averages(other, above)) }
-
-  if top > level { longer_averages_agree(one, other, level, top - 1) }
 }
 
 // A reading has turned the run `earlier` into `run`, and has completed an average at this level.
@@ -93,5 +81,4 @@ proof fn passes_on_the_mean(
   second = second_differences(past_runs, level)
   takes_one_more(before, after, averages(earlier, level), average, first, second)
   one_more_to_pair(averages(earlier, level), average)
-  if after.averages % 2 != 0 { longer_averages_agree(run, earlier, level + 1, scale_count) }
 }
