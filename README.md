@@ -1,7 +1,7 @@
 # stability
 How long is it worth averaging a clock or a sensor? This Stet package takes an endless stream of evenly spaced readings, and computes the Allan deviation at averaging times of 1, 2, 4, 8… readings. It also names the likely noise along that curve, and the best averaging time if there is one.
 
-An analyzer holds about 6 KB however long it runs, and a reading takes about 10 ns.
+An analyzer holds under 7 KB however long it runs, and a reading takes about 10 ns.
 
 ## Using it
 In your project, run `stet add PATH/TO/THIS/FOLDER lab/stability`. Then:
@@ -78,17 +78,23 @@ A scale is *well supported* once it has 30 differences, and no conclusion is dra
 The names go by slope alone, so a periodic disturbance, such as a daily temperature cycle, can look like drift on its way up and phase noise on its way down.
 
 ## What's proved
+These hold on both curves, for any readings and gaps.
+- Each deviation is made of exactly the right terms. An average is the mean of its two halves, measured from the first reading since the last gap. The terms are the first or second differences of neighboring averages, each used once, and the divisor is 2 or 6 times their count. definition.stet spells that out, in F64 arithmetic. The proof stops at the routine that squares the terms, adds them up and takes the root.
+- The windows are 1, 2, 4… with none skipped, and each `tau` is its window times the interval.
 - Each scale's count is exactly the number of differences that fit between the gaps, and every scale that has a difference is on the curve.
-- After a gap or a refused reading, no difference is counted until enough new readings have come. A gap erases every earlier average, so no later difference can span it.
-- A constant stream has zero deviation on both curves, whatever its value and wherever its gaps are.
-- A best time is named only when it's well supported, and a higher well-supported scale lies on each side. No well-supported scale is lower.
+- No difference spans a gap or a refused reading. Both erase every earlier average, so a jump during one is never seen.
+- A constant stream has zero deviation, whatever its value and wherever its gaps are.
+- A best time is named only when it's well supported, and a well-supported scale on each side is higher by more than both error bars. No well-supported scale is lower. When none is named, the reason that's given is true.
+- The stretches run without a break from the first point to the last. A doubling that ends at a poorly supported scale is `:unclear`. A noise is named only where both ends are above their `resolution`, and `:quiet` only where neither is.
 - Adding a reading or a gap allocates no memory.
 
 ## What's only tested
-- The deviations' values. They're compared with NIST's published ones for the NBS test data, and with the textbook definition on generated streams with gaps. Other tests use extreme units, large offsets and 67 million readings.
-- That steady drift doesn't change the Hadamard curve, apart from rounding.
-- The error bars, and the reason that's given when there's no best time.
-- The noise names, on simulated noise of each kind. They're estimates, and can be wrong by chance.
-- The printed table.
+- That routine for the sum of squares, and how little rounding changes a deviation. The sum is compared with exact integers. The deviations are compared with NIST's published ones for the NBS test data, and with the textbook definition on generated streams with gaps. Other tests use extreme units, large offsets and 67 million readings.
+- That steady drift doesn't change the Hadamard curve, on generated streams with gaps and offsets. Where nothing is rounded, the deviations are the same to the last bit. Otherwise they agree to within their resolutions.
+- The `resolution`, which is an estimate and not a proved bound. Noiseless ramps, with offsets and rates across the range of F64, stay within it on the Hadamard curve. It doesn't cover rounding in your own arithmetic on larger numbers, or an instrument's.
+- That the default support is 30 differences, and that the shortest scale wins a tie for best.
+- Which noise is named, on simulated noise of each kind. The names are estimates, and can be wrong by chance.
+- The printed table and messages.
 
-That a deviation is never negative or NaN is checked on every call.
+## What's checked at run time
+The proofs are about calls that return. A call panics if a deviation or a resolution is negative or NaN, or if an index or a count is out of range. No input is known to do that.
