@@ -113,6 +113,8 @@ pub fn Analyzer.add(edit self, reading: F64) fails BadReading {
   spec earlier = @run
   @run = proof_only(earlier + [reading])
   for level in 0..scale_count {
+    // The shorter scales have taken in the reading, and the rest haven't yet.
+    invariant every at in level..scale_count { @scales[at].follows(at, @past_runs, earlier) }
     invariant every at in 0..level { @scales[at].follows(at, @past_runs, @run) }
     invariant identical(averages(@run, level), averages(earlier, level) + [average])
     invariant if stays_constant { average == 0.0 and @is_flat() }
