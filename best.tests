@@ -37,6 +37,15 @@ test "a valley isn't the best if the curve ends lower" {
   expect best_of([(4.0, 900), (2.0, 900), (4.0, 900), (1.0, 900)]) == :no_rise_yet
 }
 
+test "a wide error bar on the lowest scale doesn't hide that averaging helps" {
+  expect best_of([(10.0, 9000), (9.0, 4000), (8.9, 30)]) == :no_rise_yet
+}
+
+test "a valley with a wide error bar at its bottom still has both sides" {
+  expect best_of([(10.0, 9000), (9.0, 4000), (8.9, 60), (20.0, 30)]) != :no_gain
+  expect best_of([(20.0, 9000), (9.0, 4000), (8.9, 60), (12.0, 30)]) != :no_rise_yet
+}
+
 test "a curve that's short, flat or rising has no best time" {
   expect best_of([]) == :too_little_data
   expect best_of([(4.0, 60), (2.0, 30), (4.0, 14)]) == :too_little_data
