@@ -40,6 +40,9 @@ pub fn find_best(points: [Point], min_differences: Int) -> Best {
 
   claim has_right_reason(result, points, min_differences)
 
+  // Nobody is put off averaging that clearly helps, or led on to averaging that clearly hurts.
+  claim denies_no_trend(result, points, min_differences)
+
   // A clear valley is never missed.
   claim if points.any(point => is_clear_valley(point, points, min_differences)) {
     result is :found(_)
@@ -91,6 +94,19 @@ pub spec fn has_right_reason(best: Best, points: [Point], min_differences: Int) 
       is_lowest(low, points, min_differences)
         and beats_a_shorter(low, points, min_differences)
         and not beats_a_longer(low, points, min_differences)
+    }
+  }
+}
+
+// Whether nothing clearly beats the end of the curve that a verdict points to, among the
+// well-supported scales.
+pub spec fn denies_no_trend(best: Best, points: [Point], min_differences: Int) -> Bool {
+  supported = points.filter(point => point.differences >= min_differences)
+  every end in supported {
+    is_shortest = every other in supported { identical(other, end) or other.window > end.window }
+    is_longest = every other in supported { identical(other, end) or other.window < end.window }
+    if (best is :no_gain and is_shortest) or (best is :no_rise_yet and is_longest) {
+      every other in supported { not outranks(other, end, min_differences) }
     }
   }
 }

@@ -160,6 +160,7 @@ pub fn Analyzer.allan(self, min_differences: Size = default_min_differences) -> 
   claim if result.best is :found(found) { best.is_bracketed(found, result.points, min_differences) }
   claim if result.best is :found(found) { best.is_unbeaten(found, result.points, min_differences) }
   claim best.has_right_reason(result.best, result.points, min_differences)
+  claim best.denies_no_trend(result.best, result.points, min_differences)
   claim noise.covers(result.stretches, result.points)
   claim noise.has_evidence(result.stretches, result.points, min_differences)
 
@@ -178,6 +179,7 @@ pub fn Analyzer.hadamard(self, min_differences: Size = default_min_differences) 
   claim if result.best is :found(found) { best.is_bracketed(found, result.points, min_differences) }
   claim if result.best is :found(found) { best.is_unbeaten(found, result.points, min_differences) }
   claim best.has_right_reason(result.best, result.points, min_differences)
+  claim best.denies_no_trend(result.best, result.points, min_differences)
   claim noise.covers(result.stretches, result.points)
   claim noise.has_evidence(result.stretches, result.points, min_differences)
 
