@@ -60,7 +60,14 @@ The resolution is about how much F64 rounding can add, in the readings themselve
 
 A scale is *well supported* once it has 30 differences, and no conclusion is drawn from the others. To choose another number, write `allan(min_differences: 100)`.
 
-**`best`** is `:found(point)` for the lowest well-supported scale, if a shorter and a longer well-supported scale are both higher by more than the error bars. Otherwise it says why there's none: `:too_little_data`, `:no_gain` if averaging doesn't clearly help, or `:no_rise_yet` if it may go on helping.
+**`best`** is `:found(point)` for the lowest well-supported scale, if a shorter and a longer well-supported scale are both higher by more than the error bars. Otherwise it gives the first of these reasons that applies.
+
+| Reason | Meaning |
+|-|-|
+| `:too_little_data` | Fewer than three scales are well supported |
+| `:no_gain` | The curve doesn't clearly fall before its lowest scale, so averaging doesn't clearly help |
+| `:no_rise_yet` | It doesn't clearly rise after that scale, so averaging may go on helping |
+| `:uncertain_bottom` | It does both, but the lowest scale's error bar is too wide. More readings will narrow it |
 
 **`stretches`** splits the curve into ranges, each with a `from_tau`, a `to_tau` and a likely `noise`.
 

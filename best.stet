@@ -6,10 +6,12 @@ pub type Best =
   | found(Point)
   // Fewer than three scales are well supported.
   | too_little_data
-  // No shorter scale is clearly worse than the lowest, so averaging hasn't been seen to help.
+  // The curve doesn't clearly fall before its lowest scale, so averaging hasn't been seen to help.
   | no_gain
-  // Averaging helps, and no longer scale is clearly worse so far.
+  // Averaging helps, and the curve doesn't clearly rise after its lowest scale so far.
   | no_rise_yet
+  // The curve clearly falls and rises, but the lowest scale's error bar is too wide to name it.
+  | uncertain_bottom
 
 pub Best is Shown {
   fn text(self) -> Text {
@@ -18,6 +20,7 @@ pub Best is Shown {
       :too_little_data => "No best averaging time: too few scales are well supported."
       :no_gain => "No best averaging time: averaging doesn't clearly help."
       :no_rise_yet => "No best averaging time: longer averages aren't clearly worse so far."
+      :uncertain_bottom => "No best averaging time: the bottom of the curve is still too uncertain."
     }
   }
 }
@@ -59,9 +62,29 @@ pub fn find_best(points: [Point], min_differences: Int) -> Best {
     == worse.any(point => point.window < lowest.window)
   prove beats_a_longer(lowest, points, min_differences)
     == worse.any(point => point.window > lowest.window)
-  if not worse.any(point => point.window < lowest.window) { return :no_gain }
-  if not worse.any(point => point.window > lowest.window) { return :no_rise_yet }
-  :found(lowest)
+  if worse.any(point => point.window < lowest.window)
+      and worse.any(point => point.window > lowest.window) {
+    return :found(lowest)
+  }
+
+  // A scale with a narrower error bar may show a fall or a rise that the lowest one doesn't.
+  if not supported.any(point => point.window < lowest.window and falls_from(point, supported)) {
+    return :no_gain
+  }
+
+  if not supported.any(point => point.window > lowest.window and rises_to(point, supported)) {
+    return :no_rise_yet
+  }
+
+  :uncertain_bottom
+}
+
+fn falls_from(high: Point, points: [Point]) -> Bool {
+  points.any(low => low.window > high.window and is_clearly_worse(high, low))
+}
+
+fn rises_to(high: Point, points: [Point]) -> Bool {
+  points.any(low => low.window < high.window and is_clearly_worse(high, low))
 }
 
 // Whether `best` is a well-supported point of the curve, with a worse one on each side.
@@ -88,12 +111,18 @@ pub spec fn has_right_reason(best: Best, points: [Point], min_differences: Int) 
     :found(_) => true
     :too_little_data => false
     :no_gain => any low in points {
-      is_lowest(low, points, min_differences) and not beats_a_shorter(low, points, min_differences)
+      is_lowest(low, points, min_differences) and not falls_before(low, points, min_differences)
     }
     :no_rise_yet => any low in points {
       is_lowest(low, points, min_differences)
-        and beats_a_shorter(low, points, min_differences)
-        and not beats_a_longer(low, points, min_differences)
+        and falls_before(low, points, min_differences)
+        and not rises_after(low, points, min_differences)
+    }
+    :uncertain_bottom => any low in points {
+      is_lowest(low, points, min_differences)
+        and falls_before(low, points, min_differences)
+        and rises_after(low, points, min_differences)
+        and not is_bracketed(low, points, min_differences)
     }
   }
 }
@@ -113,6 +142,24 @@ pub spec fn denies_no_trend(best: Best, points: [Point], min_differences: Int) -
 
 spec fn is_lowest(low: Point, points: [Point], min_differences: Int) -> Bool {
   low.differences >= min_differences and is_unbeaten(low, points, min_differences)
+}
+
+// Whether a scale shorter than `low` is clearly worse than some longer one.
+spec fn falls_before(low: Point, points: [Point], min_differences: Int) -> Bool {
+  supported = points.filter(point => point.differences >= min_differences)
+  any high in supported {
+    high.window < low.window
+      and any other in supported { other.window > high.window and is_apart_above(high, other) }
+  }
+}
+
+// Whether a scale longer than `low` is clearly worse than some shorter one.
+spec fn rises_after(low: Point, points: [Point], min_differences: Int) -> Bool {
+  supported = points.filter(point => point.differences >= min_differences)
+  any high in supported {
+    high.window > low.window
+      and any other in supported { other.window < high.window and is_apart_above(high, other) }
+  }
 }
 
 spec fn beats_a_shorter(low: Point, points: [Point], min_differences: Int) -> Bool {

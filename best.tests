@@ -42,8 +42,13 @@ test "a wide error bar on the lowest scale doesn't hide that averaging helps" {
 }
 
 test "a valley with a wide error bar at its bottom still has both sides" {
-  expect best_of([(10.0, 9000), (9.0, 4000), (8.9, 60), (20.0, 30)]) != :no_gain
-  expect best_of([(20.0, 9000), (9.0, 4000), (8.9, 60), (12.0, 30)]) != :no_rise_yet
+  expect best_of([(10.0, 9000), (9.0, 4000), (8.9, 60), (20.0, 30)]) == :uncertain_bottom
+  expect best_of([(20.0, 9000), (9.0, 4000), (8.9, 60), (12.0, 30)]) == :uncertain_bottom
+}
+
+test "the far side of a hump is no gain, and its near side is no rise" {
+  expect best_of([(1.0, 900), (4.0, 900), (2.0, 900)]) == :no_gain
+  expect best_of([(2.0, 900), (4.0, 900), (1.0, 900)]) == :no_rise_yet
 }
 
 test "a curve that's short, flat or rising has no best time" {
@@ -60,4 +65,6 @@ test "each verdict is printed in its own words" {
   expect "{Best.no_gain}" == "No best averaging time: averaging doesn't clearly help."
   expect "{Best.no_rise_yet}"
     == "No best averaging time: longer averages aren't clearly worse so far."
+  expect "{Best.uncertain_bottom}"
+    == "No best averaging time: the bottom of the curve is still too uncertain."
 }
