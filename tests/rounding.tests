@@ -61,3 +61,12 @@ test "huge readings don't hide the noise at scales that never use them" {
   expect analyzer.allan().points[1..] == analyze(noise).allan().points[1..]
   expect analyzer.hadamard() == analyze(noise).hadamard()
 }
+
+test "an instrument that was stuck on its overload value doesn't hide the noise afterward" {
+  var analyzer = analyze(List.filled(100, 9.9e37))
+  analyzer.mark_gap()
+  for reading in with_drift(white_noise(0, 8192), 1.0 / 64.0) { analyzer.add(reading) }
+  expect analyzer.allan().stretches[0].noise == :white
+  expect analyzer.hadamard().stretches[0].noise == :white
+  expect analyzer.allan().best is :found(best) and best.window == 16
+}
