@@ -1,4 +1,4 @@
-import stability { Analyzer, BadReading, Point }
+import stability { Analyzer, BadReading, Point, max_reading }
 import ./streams { analyze, analyze_runs, white_noise }
 
 test "a jump during a gap isn't seen" {
@@ -7,6 +7,16 @@ test "a jump during a gap isn't seen" {
     == [(12 + 7, 0.0), (5 + 3, 0.0), (2 + 1, 0.0)]
   expect analyzer.hadamard().points.map(point => (point.differences, point.deviation))
     == [(11 + 6, 0.0), (4 + 2, 0.0), (1, 0.0)]
+}
+
+test "the value at which a run is stuck changes nothing" (value: F64, lengths: [u8; 3], seed: u32) {
+  stuck = if value.abs() <= max_reading { value } else { max_reading }
+  before = white_noise(seed, lengths[0])
+  after = white_noise(Int(seed) + 1, lengths[2])
+  analyzer = analyze_runs([before, List.filled(lengths[1], stuck), after])
+  at_zero = analyze_runs([before, List.filled(lengths[1], 0.0), after])
+  expect analyzer.allan() == at_zero.allan()
+  expect analyzer.hadamard() == at_zero.hadamard()
 }
 
 test "a refused reading counts as missing" {
