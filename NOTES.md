@@ -22,4 +22,4 @@
 - One or two doublings whose slope is between a lower one before and a higher one after are `mixed`. So a flicker floor in a valley has to last three doublings to be named.
 - A change of noise is `unclear` while the slope is within 4.5 / sqrt(differences) of the last noise that was named. Before the first point, the noise is presumed to be white.
 - If scales tie for lowest, the shortest is the best.
-- A deviation no larger than its point's `resolution` is reported as computed, but counts as no noise. The resolution is 2^-52 times the largest |reading| + |reading - its run's first reading| among the readings that the point used, and at least 2^-1074.
+- A deviation no larger than its point's `resolution` is reported as computed, but counts as no noise. The resolution is 2^-52 times the largest |reading| + |reading - its run's first reading| among each run's readings up to its last nonzero difference at that scale, and at least 2^-1074. So a constant run never raises it.

@@ -56,7 +56,7 @@ Readings are the values that you'd average, such as frequencies, rates or voltag
 ## Reading a curve
 **`points`** has each scale's `window` in readings, `tau` in seconds, `deviation` in the readings' unit, and count of `differences`. Averages don't overlap. A point's `error()` is a rough error bar, which is deviation / √differences plus its `resolution`.
 
-The resolution is about how much F64 rounding can add, in the readings themselves and in their averages. It's 2 to 7 parts in 1e16 of the largest reading that the point used. A deviation that's no larger is reported, but counts as no noise. If yours may be that small, give each reading as its difference from a nominal value.
+The resolution is about how much F64 rounding can add, in the readings themselves and in their averages. It's 2 to 7 parts in 1e16 of the largest reading that the point used, leaving out any after a run's last nonzero difference. A deviation that's no larger is reported, but counts as no noise. If yours may be that small, give each reading as its difference from a nominal value.
 
 A scale is *well supported* once it has 30 differences, and no conclusion is drawn from the others. To choose another number, write `allan(min_differences: 100)`.
 
@@ -97,7 +97,7 @@ These hold on both curves, for any readings and gaps.
 
 ## What's only tested
 - That routine for the sum of squares, and how little rounding changes a deviation. The sum is compared with exact integers. The deviations are compared with NIST's published ones for the NBS test data, and with the textbook definition on generated streams with gaps. Other tests use extreme units, large offsets and 67 million readings.
-- That steady drift doesn't change the Hadamard curve, on generated streams with gaps and offsets. Where nothing is rounded, the deviations are the same to the last bit. Otherwise they agree to within their resolutions.
+- That steady drift doesn't change the Hadamard curve, on generated streams with gaps and offsets. Where nothing is rounded, the deviations are the same to the last bit. Otherwise they agree to within their resolutions, unless the noise is so small that it's rounded out of the readings altogether.
 - The `resolution`, which is an estimate and not a proved bound. Noiseless ramps, with offsets and rates across the range of F64, stay within it on the Hadamard curve. It doesn't cover rounding in your own arithmetic on larger numbers, or an instrument's.
 - That the default support is 30 differences, and that the shortest scale wins a tie for best.
 - Which noise is named, on simulated noise of each kind. The names are estimates, and can be wrong by chance.

@@ -24,6 +24,7 @@ pub type Scale {
   pub readonly second: Squares = Squares.new(),
 
   // The largest magnitude behind any of those differences, which sets the size of rounding errors.
+  // A difference of zero doesn't count, since rounding has added nothing to it.
   first_peak: F64 = 0.0,
   second_peak: F64 = 0.0,
 }
@@ -44,12 +45,13 @@ pub fn Scale.add(edit self, average: F64, peak: F64) -> F64? {
   step = average - previous
   if @averages >= 1 {
     @first.add(step)
-    if peak > @first_peak { @first_peak = peak }
+    if step != 0.0 and peak > @first_peak { @first_peak = peak }
   }
 
   if @averages >= 2 {
-    @second.add(step - @latest_step)
-    if peak > @second_peak { @second_peak = peak }
+    bend = step - @latest_step
+    @second.add(bend)
+    if bend != 0.0 and peak > @second_peak { @second_peak = peak }
   }
 
   @latest = average
