@@ -82,26 +82,27 @@ A scale is *well supported* once it has 30 differences, and no conclusion is dra
 | `:quiet` | | No more variation than rounding could cause |
 | `:unclear` | | Too few differences to tell, or a slope that fits none of these |
 
-The names go by slope alone, so a periodic disturbance, such as a daily temperature cycle, can look like drift on its way up and phase noise on its way down.
+The names go by slope alone, so a periodic disturbance, such as a daily temperature cycle, can look like drift on its way up and phase noise on its way down. If the well-supported scales end partway through a bend, it gets its slope's name, so the start of drift is often called a random walk. And a pure random walk starts out flatter than +½, so its first doubling may be `:mixed`.
 
 ## What's proved
 These hold on both curves, for any readings and gaps.
 - Each deviation is made of exactly the right terms. An average is the mean of its two halves, measured from the first reading since the last gap. The terms are the first or second differences of neighboring averages, each used once, and the divisor is 2 or 6 times their count. definition.stet spells that out, in F64 arithmetic. The proof stops at the routine that squares the terms, adds them up and takes the root.
 - The windows are 1, 2, 4… with none skipped, and each `tau` is its window times the interval.
 - Each scale's count is exactly the number of differences that fit between the gaps, and every scale that has a difference is on the curve.
-- No difference spans a gap or a refused reading. Both erase every earlier average, so a jump during one is never seen.
+- No difference spans a gap or a refused reading. Both erase every earlier average, so a jump during one never enters a deviation.
 - A constant stream has zero deviation, whatever its value and wherever its gaps are.
-- A best time is named only when it's well supported, and a well-supported scale on each side is higher by more than both error bars. No well-supported scale is lower. When none is named, the reason that's given is true.
+- A best time is named only when it's well supported, and a well-supported scale on each side is higher by more than both error bars. No well-supported scale is lower. When none is named, the reason that's given is true, as the table above defines it. With `:no_gain`, no well-supported scale clearly beats the shortest of them, and with `:no_rise_yet`, none clearly beats the longest.
 - The stretches run without a break from the first point to the last. A doubling that ends at a poorly supported scale is `:unclear`. A noise is named only where both ends are above their `resolution`, and `:quiet` only where neither is.
-- Adding a reading or a gap allocates no memory.
+- Adding a reading or a gap allocates no memory. The compiler checks that in this package's native build, and not again in yours.
 
 ## What's only tested
 - That routine for the sum of squares, and how little rounding changes a deviation. The sum is compared with exact integers. The deviations are compared with NIST's published ones for the NBS test data, and with the textbook definition on generated streams with gaps. Other tests use extreme units, large offsets and 67 million readings.
 - That steady drift doesn't change the Hadamard curve, on generated streams with gaps and offsets. Where nothing is rounded, the deviations are the same to the last bit. Otherwise they agree to within their resolutions, unless the noise is so small that it's rounded out of the readings altogether.
 - The `resolution`, which is an estimate and not a proved bound. Noiseless ramps, with offsets and rates across the range of F64, stay within it on the Hadamard curve. It doesn't cover rounding in your own arithmetic on larger numbers, or an instrument's.
+- That the value of a constant run changes no resolution, noise name or best time.
 - That the default support is 30 differences, and that the shortest scale wins a tie for best.
-- Which noise is named, on simulated noise of each kind. The names are estimates, and can be wrong by chance.
+- That a noise is named at all, and which one, on simulated noise of each kind. The names are estimates, and can be wrong by chance.
 - The printed table and messages.
 
 ## What's checked at run time
-The proofs are about calls that return. A call panics if a deviation or a resolution is negative or NaN, or if an index or a count is out of range. No input is known to do that.
+The proofs are about calls that return. A call panics if a deviation or a resolution is negative or NaN, or if an index or a count is out of range. No input is known to do that, apart from a negative `min_differences`.
