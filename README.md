@@ -98,7 +98,7 @@ These hold on both curves, for any readings and gaps.
 ## What's only tested
 - That routine for the sum of squares, and how little rounding changes a deviation. The sum is compared with exact integers. The deviations are compared with NIST's published ones for the NBS test data, and with the textbook definition on generated streams with gaps. Other tests use extreme units, large offsets and 67 million readings.
 - That steady drift doesn't change the Hadamard curve, on generated streams with gaps and offsets. Where nothing is rounded, the deviations are the same to the last bit. Otherwise they agree to within their resolutions, unless the noise is so small that it's rounded out of the readings altogether.
-- The `resolution`, which is an estimate and not a proved bound. Noiseless ramps, with offsets and rates across the range of F64, stay within it on the Hadamard curve. It doesn't cover rounding in your own arithmetic on larger numbers, or an instrument's.
+- The `resolution`, which is an estimate and not a proved bound. Noiseless ramps, with offsets and rates across the range of F64, stay within it on the Hadamard curve. With subnormal readings, under 2.2e-308, a scale that has few differences can be off by about twice as much. It doesn't cover rounding in your own arithmetic on larger numbers, or an instrument's.
 - That the value of a constant run changes no resolution, noise name or best time.
 - That the default support is 30 differences, and that the shortest scale wins a tie for best.
 - That a noise is named at all, and which one, on simulated noise of each kind. The names are estimates, and can be wrong by chance.
