@@ -1,13 +1,9 @@
 # Notes
 
 ## Open questions about the spec
-- **What is "well supported"?** A scale with at least 30 differences. The caller can choose another number.
-- **What is "worse"?** Higher by more than the two scales' error bars, so that chance alone seldom names a best time. The worse scales needn't be the best one's next neighbors, since many curves have a flat bottom.
-- **Do averages overlap?** No. This is the classic estimator, whose memory doesn't grow with the stream. The overlapping one has tighter error bars, but has to keep the readings.
-- **Where do averages start after a gap?** At the next reading, and not on the grid from before the gap. That uses as many readings as possible, and the gap's length doesn't matter.
-- **Is a deviation below the readings' own rounding real?** It's reported, but counts as no noise. Near 1e7, that's under 2.2e-9. Real noise can average down that far, but the rounding of a smooth signal looks the same, and doesn't reliably shrink with averaging. That can cost the best time, as with 0.2 Hz of noise on a 429 THz clock. The largest readings that varied set the limit for the whole stream, however few they were. A caller who needs those scales can subtract the nominal value first. The alternative is to take readings as exact, and sometimes name a noise that's only their rounding.
-- **Should a bend be named before its far side is well supported?** It is, by its slope, so white noise giving way to drift is often called a random walk until the stream is longer. The alternative is `unclear`, which would delay naming a real random walk too.
-- **What is a reading?** A value that makes sense to average, such as a frequency, a rate or a voltage. A clock's time errors have to be turned into frequencies first.
+- **Is a random walk that steps once a reading also white noise?** Its curves are exactly those of the table's K plus white noise of K × interval / √6. The estimates follow the table, so that the deviation they imply is the measured one, and N's estimate includes that much. N's range reaches down far enough to leave it out, so a walk alone doesn't make N seen. The alternative is to take it out of the estimate too, and then such a stream's Allan curve wouldn't match at the shortest scale.
+- **Is the end of a range a "result" that can be too large?** Yes, even an unseen term's. The alternative is a budget with an infinite range.
+- **What of a result too small to represent?** It rounds to zero, and the points are matched against that. So a noise that's lost this way gives a mismatch, and not a budget of zeros.
 
 ## Rules that must always hold
 1. The curves are the Allan and Hadamard deviations of my readings, whatever their unit or offset.
@@ -17,10 +13,19 @@
 5. Steady drift doesn't change the second-difference curve.
 6. A best averaging time is named only when well-supported scales on both sides of it are worse.
 7. I can feed it forever, and its memory doesn't grow.
+8. A budget is given only when every point that it used matches it.
+9. Apart from rounding, steady drift changes no noise estimate and moves the drift rate by just its own rate, and a jump during a gap changes nothing in a budget.
+10. Adding a reading allocates nothing.
 
 ## Other rules
+- The worse scales on each side of a best time needn't be its next neighbors.
 - Each doubling gets the noise whose slope is nearest. A slope beyond ±1.5 is `unclear`.
 - One or two doublings whose slope is between a lower one before and a higher one after are `mixed`. So a flicker floor in a valley has to last three doublings to be named. Several such bends in a row make one longer `mixed` stretch.
 - A change of noise is `unclear` while the slope is within 4.5 / sqrt(differences) of the last noise that was named. Before the first point, the noise is presumed to be white.
 - If scales tie for lowest, the shortest is the best.
 - A deviation no larger than its point's `resolution` is reported as computed, but counts as no noise. The resolution is 2^-52 times the largest |reading| + |reading - its run's first reading| among each run's readings up to its last nonzero difference at that scale, and at least 2^-1074. So a constant run never raises it.
+- A budget's longest time may be infinite, which sets no limit. An infinite shortest time leaves too few scales.
+- In a budget, a scale that counts as no noise is still used. It says only that the noise there is no more than about its resolution.
+- The drift rate uses every reading, whatever times the caller gives. Its range allows for noise that could be hiding as well as noise that's seen, and for rounding.
+- The deviation at a time, and the largest term there, go by all five estimates, seen or not.
+- When the Allan curve doesn't match a budget, that's the reason given for every time, even one that's out of range or not a number.
