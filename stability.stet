@@ -14,6 +14,7 @@ import ./definition {
 import ./noise
 import ./point
 import ./scale { Scale, Statistic }
+import ./trend { Trend }
 
 pub type Best = best.Best
 pub type Curve = curve.Curve
@@ -59,6 +60,7 @@ pub type Analyzer {
   // proportion to the first before it got here, and its averages are in proportion to the second.
   peak: F64 = 0.0,
   scales: [Scale; scale_count],
+  trend: Trend = Trend.new(),
 
   // A run is a series of readings with none missing. These are the runs that have ended, and the
   // current one.
@@ -110,6 +112,7 @@ pub fn Analyzer.add(edit self, reading: F64) fails BadReading {
 
   var average = reading - @origin
   @peak = max(@peak, reading.abs() + average.abs())
+  @trend.add(average, @run_length())
   spec earlier = @run
   @run = proof_only(earlier + [reading])
   for level in 0..scale_count {
@@ -137,6 +140,7 @@ pub fn Analyzer.mark_gap(edit self) {
   @run = proof_only([])
   @origin = 0.0
   @peak = 0.0
+  @trend.end_run(@run_length())
   for edit scale in @scales { scale.restart() }
 }
 
@@ -240,6 +244,7 @@ pub spec fn Analyzer.runs(self) -> [Int] { @readings().map(run => run.size) }
 pub spec fn Analyzer.has_only_totals_of(self, earlier: Analyzer) -> Bool {
   @origin == 0.0
     and @peak == 0.0
+    and @trend.has_only_totals()
     and every level, scale in @scales { scale.has_only_totals_of(earlier.scales[level]) }
 }
 

@@ -1,0 +1,86 @@
+// The least-squares slope of a stream, with a separate offset for each run between gaps.
+
+// Readings are gathered in plain sums, and join the careful ones this many at a time. Doing that
+// for each reading made adding one a fifth slower.
+const batch_size = 16
+
+pub type Trend {
+  batch: Batch = Batch {},
+
+  // Batches are multiplied by this power of two, so that huge ones don't overflow the sums below
+  // and tiny ones don't vanish.
+  gain: F64 = 1.0 / F64.smallest_normal(),
+
+  // The sum of the readings from the last gap up to the batch.
+  run_sum: Sum = Sum {},
+
+  // The sum of (later - earlier) over each pair of readings that are in the same run. The
+  // least-squares slope is this, divided by the same sum of their positions.
+  rise: Sum = Sum {},
+
+  // That sum of positions, for the runs that have ended.
+  span: Sum = Sum {},
+}
+
+// The sum of the latest readings, and the sum of the values that it has had.
+type Batch { sum: F64 = 0.0, sum_of_sums: F64 = 0.0 }
+
+// `excess` is how much rounding has added to the total (Kahan's method).
+type Sum { total: F64 = 0.0, excess: F64 = 0.0 }
+
+fn Sum.add(edit self, term: F64) {
+  corrected = term - @excess
+  total = @total + corrected
+  @excess = (total - @total) - corrected
+  @total = total
+}
+
+fn Sum.times(self, ratio: F64) -> Sum { Sum { total: @total * ratio, excess: @excess * ratio } }
+
+pub fn Trend.new() -> Trend { Trend {} }
+
+// Takes a reading that has `earlier` others before it in its run. Its magnitude has to be under
+// 1e305.
+pub fn Trend.add(edit self, reading: F64, earlier: Int) {
+  @batch.sum += reading
+  @batch.sum_of_sums += @batch.sum
+  if earlier % batch_size == batch_size - 1 { @close_batch(batch_size, earlier - (batch_size - 1)) }
+}
+
+// Moves a batch of `size` readings into the totals. It has `earlier` readings before it in its run.
+fn Trend.close_batch(edit self, size: Int, earlier: Int) {
+  largest = max(@batch.sum.abs(), @batch.sum_of_sums.abs())
+  if largest * @gain > 1.0 { @lower_gain_for(largest) }
+
+  sum = @batch.sum * @gain
+  rise_within = F64(size + 1) * sum - 2.0 * @batch.sum_of_sums * @gain
+  rise_from_earlier = F64(earlier) * sum - F64(size) * @run_sum.total
+  @rise.add(rise_within + rise_from_earlier)
+  @run_sum.add(sum)
+  @batch = Batch {}
+}
+
+fn Trend.lower_gain_for(edit self, magnitude: F64) {
+  (_, exponent) = magnitude.frexp()
+  gain = F64(1).ldexp(-exponent)
+  @run_sum = @run_sum.times(gain / @gain)
+  @rise = @rise.times(gain / @gain)
+  @gain = gain
+}
+
+// Ends a run of `length` readings, so that no later reading is compared with them.
+pub fn Trend.end_run(edit self, length: Int) {
+  @close_batch(length % batch_size, length - length % batch_size)
+  count = F64(length)
+  @span.add(count * (count * count - 1.0) / 6.0)
+  @run_sum = Sum {}
+}
+
+// The change from one reading to the next. Every run has to have ended, and one has to have had two
+// readings.
+pub fn Trend.slope(self) -> F64 { @rise.total / @span.total / @gain }
+
+// Whether nothing is kept of the earlier readings but the totals.
+pub spec fn Trend.has_only_totals(self) -> Bool {
+  identical(self, Trend { gain: @gain, rise: @rise, span: @span })
+}
