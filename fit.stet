@@ -1,0 +1,111 @@
+// Fits the four noises to a second-difference curve, by maximum likelihood.
+//
+// A Vector here holds the squares of Q, N, B and K, in that order. Time is counted in readings and
+// values in the fit's own `unit`, so that no square overflows or vanishes.
+import arrays
+import math { pi }
+import ./nonnegative { Equation, Vector, dot }
+import ./point { Point }
+
+pub type Fit { pub readonly unit: F64, rows: List<Row>, pub readonly best: Vector }
+
+// One point, whose variance is taken to follow a chi-squared distribution.
+type Row {
+  // The variance that one unit of each noise gives here.
+  response: Vector,
+
+  // The square of the resolution. It's added to both the measured and the expected variance, so
+  // that anything well below it makes no difference.
+  floor: F64,
+  measured: F64,
+  degrees_of_freedom: F64,
+}
+
+// Neighboring differences share readings, and so do neighboring scales, so it takes about this many
+// differences to make one degree of freedom. It's a little more for phase noise, and less for a
+// random walk.
+const differences_per_degree = 2.4
+
+// A resolution is kept within this ratio of the unit, so that its fourth power is still an F64.
+// Only a point that counts as no noise can be above that, and one below it is as good as exact.
+const widest_ratio = 1e50
+
+// A fit stops once a step lowers the deviance by less than this. It usually takes under ten steps,
+// and the limits only end one on a curve that's nothing like the four noises.
+const least_gain = 1e-12
+const max_steps = 100
+const max_halvings = 30
+
+pub fn Fit.new(points: [Point]) -> Fit {
+  require not points.is_empty()
+
+  finest = points.map(point => point.resolution).min() else never
+  loudest = points.map(noise_in).max() else never
+  unit = max(loudest, finest)
+  rows = points.map(point => Row.new(point, unit))
+  start = nonnegative.solve(rows.map(row => row.equation(row.measured)))
+  Fit { unit, rows, best: descend(rows, start) }
+}
+
+fn noise_in(point: Point) -> F64 {
+  if point.is_quiet() { 0.0 } else { point.deviation }
+}
+
+fn Row.new(point: Point, unit: F64) -> Row {
+  floor = (point.resolution / unit).clamp(1.0 / widest_ratio, widest_ratio).powi(2)
+  measured = (noise_in(point) / unit).powi(2) + floor
+
+  // However many differences it has, a point near its resolution says little.
+  spread = differences_per_degree / F64(point.differences) + floor / measured / 2.0
+  Row { response: response(F64(point.window)), floor, measured, degrees_of_freedom: 1.0 / spread }
+}
+
+// These are Hadamard variances. They're 10/9, 1, 0.81 and 1/2 of the Allan ones.
+fn response(window: F64) -> Vector {
+  flicker = F64(256.0 / 27.0).ln() / (2.0 * pi)
+  [10.0 / 3.0 / (window * window), 1.0 / window, flicker, window / 6.0]
+}
+
+fn Row.expected(self, noises: Vector) -> F64 { dot(@response, noises) + @floor }
+
+// Weights the point by its error bar, which is in proportion to the variance that's expected.
+fn Row.equation(self, expected: F64) -> Equation {
+  weight = @degrees_of_freedom.sqrt() / expected
+  Equation {
+    coefficients: arrays.map(@response, variance => variance * weight),
+    target: (@measured - @floor) * weight,
+  }
+}
+
+// Twice the log of how much less likely the points are with these noises than with a perfect fit.
+fn deviance(rows: [Row], noises: Vector) -> F64 {
+  rows.sum(row => {
+    ratio = row.measured / row.expected(noises)
+    row.degrees_of_freedom * (ratio - 1.0 - ratio.ln())
+  })
+}
+
+// Solves again with the error bars that the last answer implies, until that gains nothing.
+fn descend(rows: [Row], start: Vector) -> Vector {
+  var noises = start
+  for _ in 0..max_steps {
+    goal = nonnegative.solve(rows.map(row => row.equation(row.expected(noises))))
+    noises = step_toward(rows, noises, goal) else break
+  }
+
+  noises
+}
+
+// Goes as much of the way as lowers the deviance, since a whole step can overshoot.
+fn step_toward(rows: [Row], from: Vector, goal: Vector) -> Vector? {
+  before = deviance(rows, from)
+  var next = goal
+  for _ in 0..max_halvings {
+    gain = before - deviance(rows, next)
+    if gain.abs() < least_gain { return none }
+    if gain > 0.0 { return next }
+    for at in 0..4 { next[at] = (next[at] + from[at]) / 2.0 }
+  }
+
+  none
+}
