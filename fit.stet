@@ -26,6 +26,12 @@ type Row {
 // random walk.
 const differences_per_degree = 2.4
 
+// A normal value is within this many standard deviations of its mean 99 times in 100.
+pub const range_sigmas = 2.576
+
+// The end of a range is found to a billionth of the first guess.
+const bisections = 30
+
 // A resolution is kept within this ratio of the unit, so that its fourth power is still an F64.
 // Only a point that counts as no noise can be above that, and one below it is as good as exact.
 const widest_ratio = 1e50
@@ -45,6 +51,44 @@ pub fn Fit.new(points: [Point]) -> Fit {
   rows = points.map(point => Row.new(point, unit))
   start = nonnegative.solve(rows.map(row => row.equation(row.measured)))
   Fit { unit, rows, best: descend(rows, start) }
+}
+
+// The least of each noise that the curve allows, whatever the others have to be.
+pub fn Fit.lows(self) -> Vector {
+  var lows: Vector = arrays.filled_by(at => if @allows(at, 0.0) { 0.0 } else { @limit(at, 0.0) })
+
+  // A walk that steps once a reading has the curve of a smooth one plus this much white noise.
+  lows[1] = max(lows[1] - @highest(3) / 6.0, 0.0)
+  lows
+}
+
+// The most of each.
+pub fn Fit.highs(self) -> Vector { arrays.filled_by(at => @highest(at)) }
+
+fn Fit.highest(self, noise: Int) -> F64 {
+  // Start with enough to double the variance somewhere.
+  extra = @rows.map(row => row.expected(@best) / row.response[noise]).min() else never
+  var beyond = @best[noise] + extra
+  while @allows(noise, beyond) { beyond *= 2.0 }
+  @limit(noise, beyond)
+}
+
+// Finds where a noise stops being allowed, between its estimate and an amount that isn't.
+fn Fit.limit(self, noise: Int, beyond: F64) -> F64 {
+  var inside = @best[noise], outside = beyond
+  for _ in 0..bisections {
+    middle = (inside + outside) / 2.0
+    if @allows(noise, middle) { inside = middle } else { outside = middle }
+  }
+
+  outside
+}
+
+// Whether the curve is nearly as likely with this amount of one noise, once the others are
+// refitted. So a noise that another could stand in for is allowed to be zero.
+fn Fit.allows(self, noise: Int, amount: F64) -> Bool {
+  rows = @rows.map(row => row.holding(noise, amount))
+  deviance(rows, descend(rows, @best)) <= deviance(@rows, @best) + range_sigmas * range_sigmas
 }
 
 fn noise_in(point: Point) -> F64 {
@@ -67,6 +111,13 @@ fn response(window: F64) -> Vector {
 }
 
 fn Row.expected(self, noises: Vector) -> F64 { dot(@response, noises) + @floor }
+
+// Makes one noise part of the floor, so that a fit can't change it.
+fn Row.holding(take self, noise: Int, amount: F64) -> Row {
+  @floor += @response[noise] * amount
+  @response[noise] = 0.0
+  self
+}
 
 // Weights the point by its error bar, which is in proportion to the variance that's expected.
 fn Row.equation(self, expected: F64) -> Equation {

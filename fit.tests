@@ -54,3 +54,37 @@ test "no nearby noises are likelier than the fitted ones" (seed: u32) {
     }
   }
 }
+
+test "each range holds the truth, and excludes zero just for the noises that are there" {
+  truth = [each(0.0, 3.0), each(0.0, 1.0), each(0.0, 0.3), 0.01]
+  fit = Fit.new(curve_of(truth[0], truth[1], truth[2], truth[3]))
+  lows = fit.sizes(fit.lows())
+  highs = fit.sizes(fit.highs())
+  for at, size in truth {
+    expect lows[at] <= size < highs[at]
+    expect if size == 0.0 {
+      lows[at] == 0.0
+    } else {
+      lows[at] > 0.8 * size and highs[at] < 1.2 * size
+    }
+  }
+}
+
+test "where either of two noises would explain the curve, neither is ruled in" {
+  // The longest scales are clearly above the white noise, which flicker or a walk could do.
+  points = curve_of(0.0, 1.0, 0.012, 0.000_06)
+  fit = Fit.new(points)
+  expect deviance(fit.rows, [0.0, fit.best[1], 0.0, 0.0]) > 15.0
+  expect arrays.map(fit.lows(), low => low > 0.0) == [false, true, false, false]
+}
+
+test "a walk that steps once a reading doesn't rule in white noise" {
+  fit = Fit.new(curve_of(0.0, F64(1.0 / 6.0).sqrt(), 0.0, 1.0))
+  expect arrays.map(fit.lows(), low => low > 0.0) == [false, false, false, true]
+}
+
+test "about as much as the resolution could be hiding in points that count as no noise" {
+  fit = Fit.new(curve_of(0.0, 0.0, 0.0, 0.0).map(point => Point { ..point, resolution: 1e-9 }))
+  expect fit.lows() == [0.0; 4]
+  expect 1e-9 < fit.sizes(fit.highs())[2] < 1e-8
+}
