@@ -1,4 +1,6 @@
 // The least-squares slope of a stream, with a separate offset for each run between gaps.
+import math { pi }
+import ./nonnegative { Vector, dot }
 
 // Readings are gathered in plain sums, and join the careful ones this many at a time. Doing that
 // for each reading made adding one a fifth slower.
@@ -20,6 +22,10 @@ pub type Trend {
 
   // That sum of positions, for the runs that have ended.
   span: Sum = Sum {},
+
+  // The variance that one unit each of Q, N, B and K gives `rise`, with time counted in readings.
+  // This too is for the runs that have ended.
+  spread: Vector = [0.0; 4],
 }
 
 // The sum of the latest readings, and the sum of the values that it has had.
@@ -71,16 +77,32 @@ fn Trend.lower_gain_for(edit self, magnitude: F64) {
 // Ends a run of `length` readings, so that no later reading is compared with them.
 pub fn Trend.end_run(edit self, length: Int) {
   @close_batch(length % batch_size, length - length % batch_size)
-  count = F64(length)
-  @span.add(count * (count * count - 1.0) / 6.0)
   @run_sum = Sum {}
+  if length < 2 { return }
+
+  count = F64(length)
+  span = count * (count * count - 1.0) / 6.0
+  @span.add(span)
+
+  // Flicker's is the limit for a long run, and the others are exact.
+  @spread[0] += 2.0 * (count * count - 1.0)
+  @spread[1] += 2.0 * span
+  @spread[2] += 1.5 / pi * span * count
+  @spread[3] += 0.2 * span * (count * count + 1.0)
 }
 
 // The change from one reading to the next. Every run has to have ended, and one has to have had two
 // readings.
 pub fn Trend.slope(self) -> F64 { @rise.total / @span.total / @gain }
 
+// The standard deviation of the slope that noises have by chance, given the squares of their sizes.
+pub fn Trend.chance_slope(self, noises: Vector) -> F64 { dot(@spread, noises).sqrt() / @span.total }
+
+// About how far rounding can move the slope, if it can move a reading by `resolution`. That's 12
+// times the resolution over the length of a run, which leaves room for the rounding of the sums.
+pub fn Trend.rounding(self, resolution: F64) -> F64 { resolution * (@spread[0] / @span.total) }
+
 // Whether nothing is kept of the earlier readings but the totals.
 pub spec fn Trend.has_only_totals(self) -> Bool {
-  identical(self, Trend { gain: @gain, rise: @rise, span: @span })
+  identical(self, Trend { gain: @gain, rise: @rise, span: @span, spread: @spread })
 }

@@ -55,3 +55,44 @@ test "rounding doesn't build up, over one long run or many short ones" {
   run = List.filled_by(length, at => 0.1 * F64(at))
   expect trend_of(List.filled(300_000 / length, run)).slope().is_near(0.1, 1e-16)
 }
+
+// The slope is linear in the readings, so its variance is the sum of the squared slopes that each
+// independent kick gives. `effect` is what a kick does to a reading, given the positions of both.
+fn chance_slope_from(lengths: [Size], effect: fn(Int, Int) -> F64) -> F64 {
+  var variance = 0.0
+  for kicked, length in lengths {
+    for kick in 0..=length {
+      var runs = lengths.map(each => List.filled(each, 0.0))
+      runs[kicked] = List.filled_by(length, at => effect(kick, at))
+      variance += plain_slope(runs).powi(2)
+    }
+  }
+
+  variance.sqrt()
+}
+
+test "the slope by chance is exact for phase noise, white noise and a walk" {
+  lengths: List<Size> = [each(2, 3, 40), 0, 1, each(0, 25)]
+  trend = trend_of(lengths.map(length => List.filled(length, 0.0)))
+  phase = chance_slope_from(lengths, (kick, at) => F64(Int(kick == at + 1) - Int(kick == at)))
+  white = chance_slope_from(lengths, (kick, at) => F64(Int(kick == at)))
+  walk = chance_slope_from(lengths, (kick, at) => F64(Int(kick <= at)))
+  expect trend.chance_slope([1.0, 0.0, 0.0, 0.0]).is_near(phase, 1e-12)
+  expect trend.chance_slope([0.0, 1.0, 0.0, 0.0]).is_near(white, 1e-12)
+  expect trend.chance_slope([0.0, 0.0, 0.0, 1.0]).is_near(walk, 1e-12)
+}
+
+test "the slope by chance of flicker noise is that of its spectrum" {
+  // The spectrum is B² / (π f), so each slice of ln f has a variance of B² / π times its width.
+  var variance = 0.0
+  for slice in 0..1000 {
+    frequency = 0.5 * (-0.01 * F64(slice)).exp()
+    for phase in [0.0, pi / 2.0] {
+      wave = List.filled_by(100, at => (2.0 * pi * frequency * F64(at) + phase).sin())
+      variance += 0.01 / pi * plain_slope([wave]).powi(2)
+    }
+  }
+
+  chance = trend_of([List.filled(100, 0.0)]).chance_slope([0.0, 0.0, 1.0, 0.0])
+  expect (chance / variance.sqrt()).is_near(1.0, 0.01)
+}
