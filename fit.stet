@@ -3,9 +3,9 @@
 // A Vector here holds the squares of Q, N, B and K, in that order. Time is counted in readings and
 // values in the fit's own `unit`, so that no square overflows or vanishes.
 import arrays
-import math { pi }
 import ./nonnegative { Equation, Vector, dot }
 import ./point { Point }
+import ./term
 
 pub type Fit { pub readonly unit: F64, rows: List<Row>, pub readonly best: Vector }
 
@@ -49,9 +49,15 @@ pub fn Fit.new(points: [Point]) -> Fit {
   loudest = points.map(noise_in).max() else never
   unit = max(loudest, finest)
   rows = points.map(point => Row.new(point, unit))
-  start = nonnegative.solve(rows.map(row => row.equation(row.measured)))
+
+  // The first error bars are those of the loudest point. With each point's own, one that's zero
+  // would hold every noise at zero.
+  start = nonnegative.solve(rows.map(row => row.equation(max(row.measured, 1.0))))
   Fit { unit, rows, best: descend(rows, start) }
 }
+
+// Turns one of the fit's squares into a size in the readings' own unit.
+pub fn Fit.size(self, square: F64) -> F64 { square.sqrt() * @unit }
 
 // The least of each noise that the curve allows, whatever the others have to be.
 pub fn Fit.lows(self) -> Vector {
@@ -104,10 +110,8 @@ fn Row.new(point: Point, unit: F64) -> Row {
   Row { response: response(F64(point.window)), floor, measured, degrees_of_freedom: 1.0 / spread }
 }
 
-// These are Hadamard variances. They're 10/9, 1, 0.81 and 1/2 of the Allan ones.
 fn response(window: F64) -> Vector {
-  flicker = F64(256.0 / 27.0).ln() / (2.0 * pi)
-  [10.0 / 3.0 / (window * window), 1.0 / window, flicker, window / 6.0]
+  arrays.map(term.noises, noise => noise.hadamard(1.0, window).powi(2))
 }
 
 fn Row.expected(self, noises: Vector) -> F64 { dot(@response, noises) + @floor }

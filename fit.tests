@@ -14,7 +14,7 @@ fn curve_of(q: F64, n: F64, b: F64, k: F64) -> List<Point> {
   })
 }
 
-fn Fit.sizes(self, noises: Vector) -> Vector { arrays.map(noises, square => square.sqrt() * @unit) }
+fn Fit.sizes(self, noises: Vector) -> Vector { arrays.map(noises, square => @size(square)) }
 
 test "any mix of the noises is recovered from its exact curve, in any unit" {
   truth = [each(0.0, 3.0), each(1e-3, 1.0), each(0.0, 0.2), each(0.0, 0.01)]

@@ -6,6 +6,7 @@ pub module
 part proofs/stability
 
 import ./best
+import ./budget
 import ./curve
 import ./definition {
   allan_deviation, averages, first_differences, hadamard_deviation, pair_means, second_differences,
@@ -14,13 +15,18 @@ import ./definition {
 import ./noise
 import ./point
 import ./scale { Scale, Statistic }
+import ./term
 import ./trend { Trend }
 
 pub type Best = best.Best
+pub type Budget = budget.Budget
 pub type Curve = curve.Curve
+pub type Estimate = budget.Estimate
+pub type NoBudget = budget.NoBudget
 pub type Noise = noise.Noise
 pub type Point = point.Point
 pub type Stretch = noise.Stretch
+pub type Term = term.Term
 
 // A scale is well supported once it has this many differences. At 30, its error bar is 18%.
 pub const default_min_differences = 30
@@ -188,6 +194,22 @@ pub fn Analyzer.hadamard(self, min_differences: Size = default_min_differences) 
   claim noise.has_evidence(result.stretches, result.points, min_differences)
 
   curve.interpret(@points(:hadamard), min_differences)
+}
+
+// Returns how much of each noise there is so far, and the drift rate. The noises are fitted to the
+// well-supported Hadamard scales from `shortest` to `longest` seconds, inclusive.
+pub fn Analyzer.budget(
+  self,
+  min_differences: Size = default_min_differences,
+  shortest: F64 = 0.0,
+  longest: F64 = F64.infinity(),
+) -> Budget fails NoBudget {
+  used = budget.usable(@points(:hadamard), min_differences, shortest, longest)
+
+  // The current run counts as far as it has got.
+  var whole = copy @trend
+  whole.end_run(@run_length())
+  budget.draw_up(used, @points(:allan), whole, @interval)
 }
 
 fn Analyzer.points(self, statistic: Statistic) -> List<Point> {

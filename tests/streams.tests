@@ -1,6 +1,6 @@
 // Streams and helpers that several tests share.
 import random
-import stability { Analyzer, Curve, Point }
+import stability { Analyzer, Budget, Curve, Point, Term }
 
 pub fn analyze(readings: [F64], interval: F64 = 1.0) -> Analyzer {
   var analyzer = Analyzer.new(interval)
@@ -31,3 +31,10 @@ pub fn white_noise(seed: Int, count: Size) -> List<F64> {
 pub fn with_drift(readings: [F64], rate: F64) -> List<F64> {
   List.filled_by(readings.size, at => readings[at] + rate * F64(at))
 }
+
+pub fn seen_terms(budget: Budget) -> List<Term> {
+  Term.all.filter(term => budget.estimate(term).is_seen())
+}
+
+// Q, N, B, K and R.
+pub fn sizes(budget: Budget) -> List<F64> { Term.all.map(term => budget.estimate(term).value) }

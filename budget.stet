@@ -1,0 +1,134 @@
+// How much there is of each noise, and the drift rate.
+import arrays
+import ./fit { Fit, range_sigmas }
+import ./point { Point }
+import ./term { Term }
+import ./trend { Trend }
+
+// Each noise needs a scale.
+const min_scales = 4
+
+// A term's size, and a range that's meant to hold the truth about 99 times in 100.
+pub data Estimate { value: F64, low: F64, high: F64 }
+
+// Whether the range excludes zero. If it doesn't, it says how much could be hiding.
+pub fn Estimate.is_seen(self) -> Bool { @low > 0.0 or @high < 0.0 }
+
+// The units are for readings in a unit u.
+pub type Budget {
+  pub readonly phase: Estimate,        // Q, in u·s.
+  pub readonly white: Estimate,        // N, in u·√s.
+  pub readonly flicker: Estimate,      // B, in u.
+  pub readonly random_walk: Estimate,  // K, in u/√s.
+  pub readonly drift: Estimate,        // R, in u/s.
+
+  // The points of the second-difference curve that the noises were fitted to, shortest first.
+  pub readonly points: List<Point>,
+} where points.size >= min_scales
+
+pub Budget is Equal
+
+// If several reasons apply, the first is given.
+pub type NoBudget =
+  // A time is negative or NaN, or the shortest exceeds the longest.
+  | bad_times
+  // Fewer than four scales are well supported and within the times.
+  | too_few_scales
+  // An estimate or an end of its range is beyond an F64.
+  | too_large
+  // The shortest time, in seconds, at which the second-difference curve doesn't match the noises.
+  | mismatch(F64)
+
+pub NoBudget is Shown {
+  fn text(self) -> Text {
+    match self {
+      :bad_times =>
+        "no budget: the times have to be 0 or more, and the shortest can't exceed the longest"
+      :too_few_scales =>
+        "no budget: fewer than {min_scales} scales are well supported and within the times"
+      :too_large => "no budget: a result is too large to represent"
+      :mismatch(tau) =>
+        "no budget: the four noises don't match the second-difference curve at {tau} s"
+    }
+  }
+}
+
+// Picks the points that a budget can use.
+pub fn usable(points: [Point], min_differences: Int, shortest: F64, longest: F64) -> List<Point>
+    fails NoBudget {
+  if not (0.0 <= shortest <= longest) { fail :bad_times }
+
+  used = points.filter(
+    point => point.differences >= min_differences and shortest <= point.tau <= longest
+  )
+  if used.size < min_scales { fail :too_few_scales }
+  used
+}
+
+// `points` are the usable ones, and `allan` is the whole Allan curve. Every run of the trend has to
+// have ended.
+pub fn draw_up(take points: List<Point>, allan: [Point], trend: Trend, interval: F64) -> Budget
+    fails NoBudget {
+  [phase, white, flicker, random_walk, drift] =
+    estimates(points, trend, allan[0].resolution, interval)
+  budget = Budget { phase, white, flicker, random_walk, drift, points }
+  if not Term.all.all(term => budget.estimate(term).is_finite()) { fail :too_large }
+
+  stray = budget.points.first_where(point => not matches(point, budget.hadamard_at(point.tau)))
+  if stray is some(point) { fail :mismatch(point.tau) }
+  budget
+}
+
+// Returns each term's estimate, in Term's order. `resolution` is that of a single reading.
+fn estimates(points: [Point], trend: Trend, resolution: F64, interval: F64) -> [Estimate; 5] {
+  fit = Fit.new(points)
+  lows = fit.lows()
+  highs = fit.highs()
+
+  // A walk that's too small to see can still have most of the slope. Halfway to the most that could
+  // be there gives about the right odds in simulations.
+  chance = trend.chance_slope(arrays.filled_by(at => (fit.best[at] + highs[at]) / 2.0)) * fit.unit
+  margin = range_sigmas * chance + trend.rounding(resolution)
+  slope = trend.slope()
+
+  arrays.filled_by(at => {
+    term = Term.all[at]
+    (value, low, high) = if term == :drift {
+      (slope, slope - margin, slope + margin)
+    } else {
+      (fit.size(fit.best[at]), fit.size(lows[at]), fit.size(highs[at]))
+    }
+
+    Estimate {
+      value: term.in_seconds(value, interval),
+      low: term.in_seconds(low, interval),
+      high: term.in_seconds(high, interval),
+    }
+  })
+}
+
+fn Estimate.is_finite(self) -> Bool {
+  @value.is_finite() and @low.is_finite() and @high.is_finite()
+}
+
+pub fn Budget.estimate(self, term: Term) -> Estimate {
+  match term {
+    :phase => @phase
+    :white => @white
+    :flicker => @flicker
+    :random_walk => @random_walk
+    :drift => @drift
+  }
+}
+
+fn Budget.hadamard_at(self, tau: F64) -> F64 {
+  Term.phase.hadamard(@phase.value, tau)
+    .hypot(Term.white.hadamard(@white.value, tau))
+    .hypot(Term.flicker.hadamard(@flicker.value, tau))
+    .hypot(Term.random_walk.hadamard(@random_walk.value, tau))
+}
+
+fn matches(point: Point, expected: F64) -> Bool {
+  tolerance = expected * (0.1 + 4.0 / F64(point.differences).sqrt()) + point.resolution
+  expected.is_finite() and (point.deviation - expected).abs() <= tolerance
+}
