@@ -21,10 +21,14 @@ type Row {
   degrees_of_freedom: F64,
 }
 
-// Neighboring differences share readings, and so do neighboring scales, so it takes about this many
-// differences to make one degree of freedom. It's a little more for phase noise, and less for a
-// random walk.
-const differences_per_degree = 2.4
+// Neighboring differences share readings, and so do neighboring scales, so it takes several
+// differences to make one degree of freedom. In simulations, this many give the right odds for
+// phase and white noise, and slightly better ones for the others.
+const differences_per_degree = 3.2
+
+// A real curve is seldom exactly four power laws. These are the errors in shape, as fractions of a
+// deviation, that are tried in turn when chance can't explain the difference.
+const slacks = [0.005, 0.01, 0.02, 0.05, 0.1]
 
 // A normal value is within this many standard deviations of its mean 99 times in 100.
 pub const range_sigmas = 2.576
@@ -45,10 +49,25 @@ const max_halvings = 30
 pub fn Fit.new(points: [Point]) -> Fit {
   require not points.is_empty()
 
+  // By chance, the deviance has a mean of under `count`, and a variance of under twice that.
+  count = F64(points.size)
+  var fit = Fit.with_slack(points, 0.0)
+  if deviance(fit.rows, fit.best) <= count + 3.0 * (2.0 * count).sqrt() { return fit }
+
+  // Otherwise the short scales, with their tiny error bars, would bend the fit and invent a noise.
+  for slack in slacks {
+    fit = Fit.with_slack(points, slack)
+    if deviance(fit.rows, fit.best) <= count / 2.0 { break }
+  }
+
+  fit
+}
+
+fn Fit.with_slack(points: [Point], slack: F64) -> Fit {
   finest = points.map(point => point.resolution).min() else never
   loudest = points.map(noise_in).max() else never
   unit = max(loudest, finest)
-  rows = points.map(point => Row.new(point, unit))
+  rows = points.map(point => Row.new(point, unit, slack))
 
   // The first error bars are those of the loudest point. With each point's own, one that's zero
   // would hold every noise at zero.
@@ -101,12 +120,13 @@ fn noise_in(point: Point) -> F64 {
   if point.is_quiet() { 0.0 } else { point.deviation }
 }
 
-fn Row.new(point: Point, unit: F64) -> Row {
+fn Row.new(point: Point, unit: F64, slack: F64) -> Row {
   floor = (point.resolution / unit).clamp(1.0 / widest_ratio, widest_ratio).powi(2)
   measured = (noise_in(point) / unit).powi(2) + floor
 
   // However many differences it has, a point near its resolution says little.
-  spread = differences_per_degree / F64(point.differences) + floor / measured / 2.0
+  spread =
+    differences_per_degree / F64(point.differences) + floor / measured / 2.0 + 2.0 * slack * slack
   Row { response: response(F64(point.window)), floor, measured, degrees_of_freedom: 1.0 / spread }
 }
 

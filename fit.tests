@@ -72,7 +72,7 @@ test "each range holds the truth, and excludes zero just for the noises that are
 
 test "where either of two noises would explain the curve, neither is ruled in" {
   // The longest scales are clearly above the white noise, which flicker or a walk could do.
-  points = curve_of(0.0, 1.0, 0.012, 0.000_06)
+  points = curve_of(0.0, 1.0, 0.013, 0.000_066)
   fit = Fit.new(points)
   expect deviance(fit.rows, [0.0, fit.best[1], 0.0, 0.0]) > 15.0
   expect arrays.map(fit.lows(), low => low > 0.0) == [false, true, false, false]
@@ -87,4 +87,14 @@ test "about as much as the resolution could be hiding in points that count as no
   fit = Fit.new(curve_of(0.0, 0.0, 0.0, 0.0).map(point => Point { ..point, resolution: 1e-9 }))
   expect fit.lows() == [0.0; 4]
   expect 1e-9 < fit.sizes(fit.highs())[2] < 1e-8
+}
+
+test "a curve that sags a little at its shortest scales doesn't rule in a walk" {
+  var points = curve_of(0.0, 0.0, 1.0, 0.0)
+  points[0].deviation *= 0.9
+  points[1].deviation *= 0.97
+  fit = Fit.new(points)
+  expect arrays.map(fit.lows(), low => low > 0.0) == [false, false, true, false]
+  expect fit.sizes(fit.lows())[2] < 1.0 < fit.sizes(fit.highs())[2]
+  expect Fit.with_slack(points, 0.0).lows()[3] > 0.0
 }
