@@ -24,6 +24,9 @@ pub type Budget {
 
   // The points of the second-difference curve that the noises were fitted to, shortest first.
   pub readonly points: List<Point>,
+
+  // The Allan curve at the same scales.
+  allan: List<Point>,
 } where points.size >= min_scales
 
 pub Budget is Equal
@@ -53,6 +56,24 @@ pub NoBudget is Shown {
   }
 }
 
+// The Allan deviation that a budget implies at some time, and the term that gives the most of it.
+pub data Prediction { deviation: F64, largest: Term? }
+
+pub type NoPrediction =
+  // The Allan curve doesn't match the five estimates, as when the runs drift at different rates.
+  | mismatch
+  // The time isn't from the budget's shortest scale to its longest.
+  | out_of_range
+
+pub NoPrediction is Shown {
+  fn text(self) -> Text {
+    match self {
+      :mismatch => "no deviation: the budget doesn't match the Allan curve"
+      :out_of_range => "no deviation: the time is outside the budget's scales"
+    }
+  }
+}
+
 // Picks the points that a budget can use.
 pub fn usable(points: [Point], min_differences: Int, shortest: F64, longest: F64) -> List<Point>
     fails NoBudget {
@@ -71,7 +92,8 @@ pub fn draw_up(take points: List<Point>, allan: [Point], trend: Trend, interval:
     fails NoBudget {
   [phase, white, flicker, random_walk, drift] =
     estimates(points, trend, allan[0].resolution, interval)
-  budget = Budget { phase, white, flicker, random_walk, drift, points }
+  same_scales = allan.filter(point => points.any(used => used.window == point.window))
+  budget = Budget { phase, white, flicker, random_walk, drift, points, allan: same_scales }
   if not Term.all.all(term => budget.estimate(term).is_finite()) { fail :too_large }
 
   stray = budget.points.first_where(point => not matches(point, budget.hadamard_at(point.tau)))
@@ -119,6 +141,33 @@ pub fn Budget.estimate(self, term: Term) -> Estimate {
     :random_walk => @random_walk
     :drift => @drift
   }
+}
+
+// Works for any time from the shortest scale to the longest, inclusive. If terms tie for largest,
+// the first is named, and if all are zero, none is.
+pub fn Budget.deviation_at(self, seconds: F64) -> Prediction fails NoPrediction {
+  if not @allan.all(point => matches(point, @allan_at(point.tau))) { fail :mismatch }
+  if not (@points[0].tau <= seconds <= @points[@points.size - 1].tau) { fail :out_of_range }
+
+  var largest: Term? = none, most = 0.0
+  for term in Term.all {
+    if @share(term, seconds) > most {
+      largest = term
+      most = @share(term, seconds)
+    }
+  }
+
+  Prediction { deviation: @allan_at(seconds), largest }
+}
+
+fn Budget.share(self, term: Term, tau: F64) -> F64 { term.allan(@estimate(term).value, tau) }
+
+fn Budget.allan_at(self, tau: F64) -> F64 {
+  @share(:phase, tau)
+    .hypot(@share(:white, tau))
+    .hypot(@share(:flicker, tau))
+    .hypot(@share(:random_walk, tau))
+    .hypot(@share(:drift, tau))
 }
 
 fn Budget.hadamard_at(self, tau: F64) -> F64 {

@@ -23,8 +23,10 @@ pub type Budget = budget.Budget
 pub type Curve = curve.Curve
 pub type Estimate = budget.Estimate
 pub type NoBudget = budget.NoBudget
+pub type NoPrediction = budget.NoPrediction
 pub type Noise = noise.Noise
 pub type Point = point.Point
+pub type Prediction = budget.Prediction
 pub type Stretch = noise.Stretch
 pub type Term = term.Term
 

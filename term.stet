@@ -13,7 +13,11 @@ pub table Term | allan_variance: F64    | hadamard_variance: F64 {
 // The terms other than drift.
 pub const noises: [Term; 4] = [:phase, :white, :flicker, :random_walk]
 
-// The Hadamard deviation that this term alone gives at an averaging time.
+// The Allan deviation that this term alone gives at an averaging time.
+internal fn Term.allan(self, size: F64, tau: F64) -> F64 {
+  @at_time(size, tau) * @allan_variance.sqrt()
+}
+
 internal fn Term.hadamard(self, size: F64, tau: F64) -> F64 {
   @at_time(size, tau) * @hadamard_variance.sqrt()
 }

@@ -1,4 +1,4 @@
-import stability { Analyzer, NoBudget }
+import stability { Analyzer, NoBudget, Prediction }
 import ./streams { analyze, analyze_runs, seen_terms, sizes, white_noise, with_drift }
 
 fn ramp(start: F64, step: F64, count: Size) -> List<F64> {
@@ -31,6 +31,24 @@ test "the runs have one slope, and their own offsets" {
   (step, rate) = each((1.0, 1.0), (-1.0, 0.0))
   budget = analyze_runs([ramp(0.0, 1.0, 1000), ramp(5000.0, step, 1000)]).budget()
   expect sizes(budget) == [0.0, 0.0, 0.0, 0.0, rate]
+}
+
+test "a ramp's deviation is given from its shortest scale to its longest" {
+  budget = analyze(ramp(7.0, 0.25, 256), 0.5).budget()
+  expect budget.deviation_at(3.0).deviation.is_near(1.06066, 1e-5)
+  expect budget.deviation_at(3.0).largest == :drift
+  expect budget.deviation_at(each(0.5, 4.0)) succeeds
+  expect budget.deviation_at(each(4.1, 0.4, -1.0, F64.nan(), F64.infinity())) fails :out_of_range
+}
+
+test "a constant stream has no deviation, and no largest term" {
+  budget = analyze(List.filled(1000, 9.9e37)).budget()
+  expect budget.deviation_at(10.0) == Prediction { deviation: 0.0, largest: none }
+}
+
+test "runs that drift at different rates have no deviation at any time" {
+  budget = analyze_runs([ramp(0.0, 1.0, 1000), ramp(5000.0, -1.0, 1000)]).budget()
+  expect budget.deviation_at(each(1.0, 10.0, 1e9, F64.nan())) fails :mismatch
 }
 
 test "a falling stream has a negative rate, which is seen" {
@@ -82,6 +100,10 @@ test "a sensor's own filter is a mismatch, until the shortest time leaves it out
   analyzer = analyze(readings)
   expect analyzer.budget() fails :mismatch(_)
   expect analyzer.budget(shortest: 64.0).white.value.is_near(1.0, 0.1)
+
+  // The Allan curve only has to match at the scales that were used.
+  expect analyzer.budget(shortest: 64.0).deviation_at(100.0).deviation.is_near(0.1, 0.01)
+  expect analyzer.budget(shortest: 64.0).deviation_at(63.0) fails :out_of_range
 }
 
 test "asking for a budget changes nothing that comes after" {
