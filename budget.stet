@@ -1,5 +1,7 @@
 // How much there is of each noise, and the drift rate.
 import arrays
+import unicode
+import ./curve { scientific }
 import ./fit { Fit, range_sigmas }
 import ./point { Point }
 import ./term { Term }
@@ -30,6 +32,25 @@ pub type Budget {
 } where points.size >= min_scales
 
 pub Budget is Equal
+
+// A table with a row for each term, and then a line about the scales.
+pub Budget is Shown {
+  fn text(self) -> Text {
+    var rows: List<List<Text>> = [["term", "estimate", "99% range", "unit"]]
+    for term in Term.all {
+      estimate = @estimate(term)
+      rows.push([
+        "{term.description}, {term.symbol}",
+        if estimate.is_seen() { scientific(estimate.value) } else { "not seen" },
+        "{scientific(estimate.low)} to {scientific(estimate.high)}",
+        term.unit,
+      ])
+    }
+
+    unicode.format_table(rows, [:left, :right])
+      + "The scales used are {@shortest()} s to {@longest()} s, and u is the readings' unit."
+  }
+}
 
 // If several reasons apply, the first is given.
 pub type NoBudget =
@@ -143,11 +164,15 @@ pub fn Budget.estimate(self, term: Term) -> Estimate {
   }
 }
 
+// The first and last scales that were used, in seconds.
+pub fn Budget.shortest(self) -> F64 { @points[0].tau }
+pub fn Budget.longest(self) -> F64 { @points[@points.size - 1].tau }
+
 // Works for any time from the shortest scale to the longest, inclusive. If terms tie for largest,
 // the first is named, and if all are zero, none is.
 pub fn Budget.deviation_at(self, seconds: F64) -> Prediction fails NoPrediction {
   if not @allan.all(point => matches(point, @allan_at(point.tau))) { fail :mismatch }
-  if not (@points[0].tau <= seconds <= @points[@points.size - 1].tau) { fail :out_of_range }
+  if not (@shortest() <= seconds <= @longest()) { fail :out_of_range }
 
   var largest: Term? = none, most = 0.0
   for term in Term.all {

@@ -48,3 +48,24 @@ test "a refused time says why" {
   expect "{NoPrediction.mismatch}" == "no deviation: the budget doesn't match the Allan curve"
   expect "{NoPrediction.out_of_range}" == "no deviation: the time is outside the budget's scales"
 }
+
+test "a budget prints as a table, where an unseen term has only its range" {
+  budget = Budget {
+    ..budget_of([0.0; 5]),
+    phase: Estimate { value: 0.0, low: 0.0, high: 4e-5 },
+    white: Estimate { value: 0.005, low: 0.0049, high: 0.0051 },
+    flicker: Estimate { value: 0.001, low: 0.0, high: 0.002 },
+    random_walk: Estimate { value: 30.0, low: 20.0, high: 40.0 },
+    drift: Estimate { value: -0.25, low: -0.3, high: -0.2 },
+  }
+
+  expect "{budget}" == """
+    term                             estimate  99% range               unit
+    phase or quantization noise, Q   not seen  0.000e0 to 4.000e-5     u·s
+    white noise, N                   5.000e-3  4.900e-3 to 5.100e-3    u·√s
+    flicker floor, B                 not seen  0.000e0 to 2.000e-3     u
+    random walk, K                    3.000e1  2.000e1 to 4.000e1      u/√s
+    drift rate, R                   -2.500e-1  -3.000e-1 to -2.000e-1  u/s
+    The scales used are 1 s to 1000 s, and u is the readings' unit.
+    """
+}

@@ -38,7 +38,7 @@ pub Curve is Shown {
 }
 
 // Writes four significant digits, as in 1.250e-11.
-fn scientific(number: F64) -> Text {
+pub fn scientific(number: F64) -> Text {
   (digits, exponent) = number.decimal_digits() else return "{number}"
   places = "{digits.abs()}".size - 1
   mantissa = F64.from_decimal(digits, -places).round_to(3)

@@ -7,6 +7,7 @@ test scientific {
   0.99996  => "1.000e0"
   5e-324   => "5.000e-324"
   1e300    => "1.000e300"
+  -0.99996 => "-1.000e0"
 }
 
 test "a curve prints as a table" {

@@ -1,13 +1,13 @@
 // The five terms of a noise budget, as in IEEE 952.
 import math { pi }
 
-// The last two columns are the term's Allan and Hadamard variances at one second, for a size of 1.
-pub table Term | allan_variance: F64    | hadamard_variance: F64 {
-  phase        | 3.0                    | 10.0 / 3.0
-  white        | 1.0                    | 1.0
-  flicker      | 2.0 * F64(2).ln() / pi | F64(256.0 / 27.0).ln() / (2.0 * pi)
-  random_walk  | 1.0 / 3.0              | 1.0 / 6.0
-  drift        | 0.5                    | 0.0
+// The unit is for readings in a unit u.
+pub table Term | symbol: Str | unit: Str | description: Str {
+  phase        | "Q"         | "u·s"     | "phase or quantization noise"
+  white        | "N"         | "u·√s"    | "white noise"
+  flicker      | "B"         | "u"       | "flicker floor"
+  random_walk  | "K"         | "u/√s"    | "random walk"
+  drift        | "R"         | "u/s"     | "drift rate"
 }
 
 // The terms other than drift.
@@ -15,11 +15,28 @@ pub const noises: [Term; 4] = [:phase, :white, :flicker, :random_walk]
 
 // The Allan deviation that this term alone gives at an averaging time.
 internal fn Term.allan(self, size: F64, tau: F64) -> F64 {
-  @at_time(size, tau) * @allan_variance.sqrt()
+  @at_time(size, tau) * allan_variance(self).sqrt()
 }
 
 internal fn Term.hadamard(self, size: F64, tau: F64) -> F64 {
-  @at_time(size, tau) * @hadamard_variance.sqrt()
+  @at_time(size, tau) * hadamard_variance(self).sqrt()
+}
+
+// These are at one second, for a size of 1.
+table allan_variance(term: Term) -> F64 {
+  :phase       => 3.0
+  :white       => 1.0
+  :flicker     => 2.0 * F64(2).ln() / pi
+  :random_walk => 1.0 / 3.0
+  :drift       => 0.5
+}
+
+table hadamard_variance(term: Term) -> F64 {
+  :phase       => 10.0 / 3.0
+  :white       => 1.0
+  :flicker     => F64(256.0 / 27.0).ln() / (2.0 * pi)
+  :random_walk => 1.0 / 6.0
+  :drift       => 0.0
 }
 
 fn Term.at_time(self, size: F64, tau: F64) -> F64 {
