@@ -1,0 +1,157 @@
+// Draws up budgets for 100 simulated streams of each kind, and checks that at least 90 are right.
+import math { pi }
+import random { Rng }
+import stability { Analyzer, Budget, Term }
+
+// A stream's true Q, N, B, K and R, and the chance that a reading is lost.
+data Sensor {
+  interval: F64 = 1.0,
+  length: Size,
+  q: F64 = 0.0,
+  n: F64 = 0.0,
+  b: F64 = 0.0,
+  k: F64 = 0.0,
+  r: F64 = 0.0,
+  loss: F64 = 0.0,
+}
+
+const gyroscope = Sensor { interval: 0.01, length: 200_000, n: 0.005, k: 0.003 }
+
+// Adds up equally strong sources that forget at doubling rates, which gives a 1/f spectrum.
+fn flicker_noise(edit rng: Rng, length: Size, size: F64) -> List<F64> {
+  var readings = List.filled(length, 0.0)
+  if size == 0.0 { return readings }
+
+  strength = size * (F64(2).ln() / pi).sqrt()
+  for octave in 0..18 {
+    memory = (-F64(-octave).exp2()).exp()
+    kick = (1.0 - memory * memory).sqrt()
+    var source = rng.normal()
+    for edit reading in readings {
+      source = memory * source + kick * rng.normal()
+      reading += strength * source
+    }
+  }
+
+  readings
+}
+
+fn Sensor.simulate(self, seed: Int) -> Analyzer {
+  var analyzer = Analyzer.new(@interval), rng = random.new(seed)
+  var phase = rng.normal(), walk = 0.0
+  for at, flicker in flicker_noise(edit rng, @length, @b) {
+    previous = replace(edit phase, rng.normal())
+    walk += @k * @interval.sqrt() * rng.normal()
+    noise =
+      @q * (phase - previous) / @interval + @n / @interval.sqrt() * rng.normal() + flicker + walk
+    if rng.chance(@loss) {
+      analyzer.mark_gap()
+    } else {
+      analyzer.add(noise + @r * F64(at) * @interval)
+    }
+  }
+
+  analyzer
+}
+
+// Whether each range holds the truth, and just these terms are seen.
+fn Sensor.is_described_by(self, budget: Budget, seen: [Term]) -> Bool {
+  truth = [@q, @n, @b, @k, @r]
+  Term.all.all(term => {
+    estimate = budget.estimate(term)
+    estimate.low <= truth[Int(term)] <= estimate.high and estimate.is_seen() == seen.has(term)
+  })
+}
+
+fn is_within(value: F64, percent: F64, truth: F64) -> Bool {
+  value.is_near(truth, truth * percent / 100.0)
+}
+
+fn measures_a_gyroscope(seed: Int) -> Bool {
+  budget = gyroscope.simulate(seed).budget()
+  prediction = budget.deviation_at(10.0)
+  gyroscope.is_described_by(budget, [:white, :random_walk])
+    and (budget.shortest(), budget.longest()) == (0.01, 40.96)
+    and [budget.white.low, budget.white.value, budget.white.high].all(n => is_within(n, 5.0, 0.005))
+    and is_within(budget.random_walk.value, 25.0, 0.003)
+    and is_within(prediction.deviation, 20.0, 0.0057)
+    and prediction.largest == :random_walk
+}
+
+fn tells_drift_from_a_walk(seed: Int) -> Bool {
+  sensor = Sensor { ..gyroscope, r: 0.002 }
+  steady = gyroscope.simulate(seed).budget()
+  budget = sensor.simulate(seed).budget()
+  prediction = budget.deviation_at(10.0)
+  sensor.is_described_by(budget, [:white, :random_walk, :drift])
+    and Term.all.all(term => {
+      moved = budget.estimate(term).value - steady.estimate(term).value
+      moved.is_near(if term == :drift { 0.002 } else { 0.0 }, 1e-9)
+    })
+    and is_within(prediction.deviation, 20.0, 0.01525)
+    and prediction.largest == :drift
+}
+
+fn admits_that_gaps_hide_a_walk(seed: Int) -> Bool {
+  sensor = Sensor { ..gyroscope, loss: 1.0 / 200.0 }
+  budget = sensor.simulate(seed).budget()
+  sensor.is_described_by(budget, [:white]) and is_within(budget.white.value, 5.0, 0.005)
+}
+
+fn sees_no_walk_in_drift(seed: Int) -> Bool {
+  sensor = Sensor { length: 1024, n: 1.0, r: 0.04 }
+  budget = sensor.simulate(seed).budget()
+  sensor.is_described_by(budget, [:white, :drift]) and is_within(budget.drift.value, 2.0, 0.04)
+}
+
+fn separates_four_noises(seed: Int) -> Bool {
+  sensor = Sensor { length: 262_144, q: 1.0, n: 1.0, b: 0.2, k: 0.01 }
+  budget = sensor.simulate(seed).budget()
+  sensor.is_described_by(budget, [:phase, :white, :flicker, :random_walk])
+    and is_within(budget.phase.value, 10.0, 1.0)
+    and is_within(budget.white.value, 10.0, 1.0)
+    and is_within(budget.flicker.value, 15.0, 0.2)
+    and is_within(budget.random_walk.value, 30.0, 0.01)
+}
+
+fn sees_only_a_walk_in_a_walk(seed: Int) -> Bool {
+  sensor = Sensor { length: 16384, k: 1.0 }
+  budget = sensor.simulate(seed).budget()
+  sensor.is_described_by(budget, [:random_walk])
+    and budget.deviation_at(1.0).largest == :random_walk
+}
+
+fn is_mismatched(analyzer: Analyzer) -> Bool {
+  _ = analyzer.budget() catch reason { return reason is :mismatch(_) }
+  false
+}
+
+fn leaves_out_a_daily_cycle(seed: Int) -> Bool {
+  var analyzer = Analyzer.new(60.0), rng = random.new(seed)
+  for minute in 0..90 * 1440 {
+    analyzer.add(rng.normal() + (2.0 * pi * F64(minute) / 1440.0).sin())
+  }
+
+  budget = analyzer.budget(longest: 2000.0)
+  is_mismatched(analyzer)
+    and (budget.shortest(), budget.longest()) == (60.0, 1920.0)
+    and is_within(budget.white.value, 5.0, 7.746)
+}
+
+// A refusal that a case doesn't expect fails the whole script.
+fn check<E>(name: Str, holds: fn(Int) -> Bool fails E) fails E {
+  var count = 0
+  for seed in 0..100 { count += Int(holds(seed)) }
+  Console.print("{name}: {count} of 100")
+  if count < 90 { panic("too few streams were right") }
+}
+
+fn main() {
+  check("a gyroscope", measures_a_gyroscope)
+  check("with drift", tells_drift_from_a_walk)
+  check("with gaps", admits_that_gaps_hide_a_walk)
+  check("white noise and drift", sees_no_walk_in_drift)
+  check("all four noises", separates_four_noises)
+  check("a walk alone", sees_only_a_walk_in_a_walk)
+  check("a daily cycle", leaves_out_a_daily_cycle)
+}
