@@ -1,7 +1,7 @@
 // Feeds the built package a long stream from a simulated 10 MHz oscillator, and checks that the
-// counts are exact and the curve is still accurate at the end.
+// counts are exact and the curve and the budget are still accurate at the end.
 import random
-import stability { Analyzer }
+import stability { Analyzer, Term }
 
 const length = 1 << 26
 
@@ -25,5 +25,12 @@ fn main() {
       expected = jitter / point.tau.sqrt()
       if not (point.deviation / expected).is_near(1.0, tolerance) { panic("inaccurate: {point}") }
     }
+  }
+
+  // All but the seven shortest scales count as no noise, which takes a little off the estimate.
+  budget = analyzer.budget()
+  if not (budget.white.value / jitter).is_near(1.0, 0.01) { panic("inaccurate:\n{budget}") }
+  if Term.all.filter(term => budget.estimate(term).is_seen()) != [:white] {
+    panic("only white noise is there:\n{budget}")
   }
 }

@@ -1,6 +1,8 @@
-import stability { Analyzer, Curve }
+import math { pi }
+import stability { Analyzer, Budget, Curve, Term }
+import ./streams { sizes, white_noise }
 
-type Step = read(F64) | repeat(F64, u8) | alternate(F64, F64, u8) | gap
+type Step = read(F64) | repeat(F64, u8) | alternate(F64, F64, u8) | noise(F64, u8) | gap
 
 fn offer(edit analyzer: Analyzer, reading: F64) {
   analyzer.add(reading) catch _ {}  // A refused reading is part of the test.
@@ -21,7 +23,7 @@ fn expect_well_formed(curve: Curve) {
   expect reached == curve.points.last()?.tau
 }
 
-test "any floats give a finite curve that its stretches cover" (steps: List<Step>, support: u8) {
+fn analyze_steps(steps: [Step]) -> Analyzer {
   var analyzer = Analyzer.new(0.1)
   for step in steps {
     match step {
@@ -30,10 +32,56 @@ test "any floats give a finite curve that its stretches cover" (steps: List<Step
       :alternate(even, odd, count) => for at in 0..count {
         offer(edit analyzer, if at % 2 == 0 { even } else { odd })
       }
+      :noise(size, count) => for noise in white_noise(count, count) {
+        offer(edit analyzer, size * noise)
+      }
       :gap => analyzer.mark_gap()
     }
   }
 
+  analyzer
+}
+
+test "any floats give a finite curve that its stretches cover" (steps: List<Step>, support: u8) {
+  analyzer = analyze_steps(steps)
   expect_well_formed(analyzer.allan(support))
   expect_well_formed(analyzer.hadamard(support))
+}
+
+// The Hadamard deviation of the four noises, from the published formulas.
+fn plain_hadamard(budget: Budget, t: F64) -> F64 {
+  [q, n, b, k, _] = sizes(budget) else panic("there are five terms")
+  (F64(10.0 / 3.0).sqrt() * q / t)
+    .hypot(n / t.sqrt())
+    .hypot(((8.0 * F64(2).ln() - 3.0 * F64(3).ln()) / (2.0 * pi)).sqrt() * b)
+    .hypot(k * (t / 6.0).sqrt())
+}
+
+test "any floats give a sound budget, or a true reason for none" (steps: List<Step>, support: u8) {
+  analyzer = analyze_steps(steps)
+  usable = analyzer.hadamard().points.filter(point => point.differences >= support)
+  budget = analyzer.budget(support) catch reason {
+    expect match reason {
+      :bad_times => false
+      :too_few_scales => usable.size < 4
+      // Readings ten times a second give results that are well within an F64.
+      :too_large => false
+      :mismatch(tau) => usable.any(point => point.tau == tau)
+    }
+
+    return
+  }
+
+  expect budget.points == usable
+  for term in Term.all {
+    estimate = budget.estimate(term)
+    expect estimate.low <= estimate.value <= estimate.high
+    expect term == :drift or estimate.low >= 0.0
+  }
+
+  for point in usable {
+    expected = plain_hadamard(budget, point.tau)
+    tolerance = expected * (0.1 + 4.0 / F64(point.differences).sqrt()) + point.resolution
+    expect point.deviation.is_near(expected, tolerance)
+  }
 }
