@@ -1,5 +1,6 @@
 // How much there is of each noise, and the drift rate.
 import arrays
+import math { pi }
 import unicode
 import ./curve { scientific }
 import ./fit { Fit, range_sigmas }
@@ -111,6 +112,10 @@ pub fn usable(points: [Point], min_differences: Int, shortest: F64, longest: F64
 // have ended.
 pub fn draw_up(take points: List<Point>, allan: [Point], trend: Trend, interval: F64) -> Budget
     fails NoBudget {
+  claim not (fails :bad_times) and not (fails :too_few_scales)
+  claim if succeeds { identical(result.points, old points) }
+  claim if succeeds { result.is_representable() and result.matches_its_points() }
+
   [phase, white, flicker, random_walk, drift] =
     estimates(points, trend, allan[0].resolution, interval)
   same_scales = allan.filter(point => points.any(used => used.window == point.window))
@@ -171,6 +176,14 @@ pub fn Budget.longest(self) -> F64 { @points[@points.size - 1].tau }
 // Works for any time from the shortest scale to the longest, inclusive. If terms tie for largest,
 // the first is named, and if all are zero, none is.
 pub fn Budget.deviation_at(self, seconds: F64) -> Prediction fails NoPrediction {
+  spec is_matched = every point in @allan { is_match(point, @implied_allan(point.tau)) }
+  spec is_in_range = @points[0].tau <= seconds and seconds <= @points[@points.size - 1].tau
+
+  claim (fails :mismatch) == not is_matched
+  claim succeeds == (is_matched and is_in_range)
+  claim if succeeds { identical(result.deviation, @implied_allan(seconds)) }
+  claim if succeeds { @has_largest(result.largest, seconds) }
+
   if not @allan.all(point => matches(point, @allan_at(point.tau))) { fail :mismatch }
   if not (@shortest() <= seconds <= @longest()) { fail :out_of_range }
 
@@ -188,6 +201,8 @@ pub fn Budget.deviation_at(self, seconds: F64) -> Prediction fails NoPrediction 
 fn Budget.share(self, term: Term, tau: F64) -> F64 { term.allan(@estimate(term).value, tau) }
 
 fn Budget.allan_at(self, tau: F64) -> F64 {
+  claim identical(result, @implied_allan(tau))
+
   @share(:phase, tau)
     .hypot(@share(:white, tau))
     .hypot(@share(:flicker, tau))
@@ -196,6 +211,8 @@ fn Budget.allan_at(self, tau: F64) -> F64 {
 }
 
 fn Budget.hadamard_at(self, tau: F64) -> F64 {
+  claim identical(result, @implied_hadamard(tau))
+
   Term.phase.hadamard(@phase.value, tau)
     .hypot(Term.white.hadamard(@white.value, tau))
     .hypot(Term.flicker.hadamard(@flicker.value, tau))
@@ -203,6 +220,58 @@ fn Budget.hadamard_at(self, tau: F64) -> F64 {
 }
 
 fn matches(point: Point, expected: F64) -> Bool {
+  claim result == is_match(point, expected)
+
   tolerance = expected * (0.1 + 4.0 / F64(point.differences).sqrt()) + point.resolution
   expected.is_finite() and (point.deviation - expected).abs() <= tolerance
+}
+
+// The rest of this file is only for claims. It spells out the formulas again, to check those above.
+// Each has its operations in the code's order, even a factor of 1, so that both round alike.
+
+pub spec fn within(points: [Point], min_differences: Int, shortest: F64, longest: F64) -> [Point] {
+  points.filter(point => {
+    point.differences >= min_differences and point.tau >= shortest and point.tau <= longest
+  })
+}
+
+pub spec fn Budget.is_representable(self) -> Bool {
+  every estimate in [@phase, @white, @flicker, @random_walk, @drift] {
+    estimate.value.is_finite() and estimate.low.is_finite() and estimate.high.is_finite()
+  }
+}
+
+pub spec fn Budget.matches_its_points(self) -> Bool {
+  every point in @points { is_match(point, @implied_hadamard(point.tau)) }
+}
+
+// Whether no term gives more than this one, and no earlier one gives as much.
+spec fn Budget.has_largest(self, largest: Term?, t: F64) -> Bool {
+  winner = largest else return every term: Term { not (@share(term, t) > 0.0) }
+  most = @share(winner, t)
+  most > 0.0 and every term: Term {
+    not (@share(term, t) > most or (Int(term) < Int(winner) and @share(term, t) == most))
+  }
+}
+
+// An infinite deviation would be within its own tolerance of anything.
+spec fn is_match(point: Point, expected: F64) -> Bool {
+  expected.is_finite()
+    and (point.deviation - expected).abs()
+      <= expected * (0.1 + 4.0 / F64(point.differences).sqrt()) + point.resolution
+}
+
+spec fn Budget.implied_hadamard(self, t: F64) -> F64 {
+  (@phase.value / t * F64(10.0 / 3.0).sqrt())
+    .hypot(@white.value / t.sqrt() * F64(1).sqrt())
+    .hypot(@flicker.value * (F64(256.0 / 27.0).ln() / (2.0 * pi)).sqrt())
+    .hypot(@random_walk.value * t.sqrt() * F64(1.0 / 6.0).sqrt())
+}
+
+spec fn Budget.implied_allan(self, t: F64) -> F64 {
+  (@phase.value / t * F64(3).sqrt())
+    .hypot(@white.value / t.sqrt() * F64(1).sqrt())
+    .hypot(@flicker.value * (2.0 * F64(2).ln() / pi).sqrt())
+    .hypot(@random_walk.value * t.sqrt() * F64(1.0 / 3.0).sqrt())
+    .hypot(@drift.value.abs() * t * F64(0.5).sqrt())
 }

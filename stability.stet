@@ -144,11 +144,11 @@ pub fn Analyzer.mark_gap(edit self) {
   claim if (old self).is_flat() { @is_flat() and @run_length() == 0 }
   claim @has_only_totals_of(old self)
 
+  @trend.end_run(@run_length())
   @past_runs = proof_only(@past_runs + [@run])
   @run = proof_only([])
   @origin = 0.0
   @peak = 0.0
-  @trend.end_run(@run_length())
   for edit scale in @scales { scale.restart() }
 }
 
@@ -206,6 +206,15 @@ pub fn Analyzer.budget(
   shortest: F64 = 0.0,
   longest: F64 = F64.infinity(),
 ) -> Budget fails NoBudget {
+  spec has_bad_times =
+    shortest.is_nan() or longest.is_nan() or shortest < 0.0 or longest < 0.0 or shortest > longest
+  spec usable = budget.within(@points(:hadamard), min_differences, shortest, longest)
+
+  claim (fails :bad_times) == has_bad_times
+  claim (fails :too_few_scales) == (not has_bad_times and usable.size < 4)
+  claim if succeeds { identical(result.points, usable) }
+  claim if succeeds { result.is_representable() and result.matches_its_points() }
+
   used = budget.usable(@points(:hadamard), min_differences, shortest, longest)
 
   // The current run counts as far as it has got.

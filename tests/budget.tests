@@ -51,6 +51,13 @@ test "runs that drift at different rates have no deviation at any time" {
   expect budget.deviation_at(each(1.0, 10.0, 1e9, F64.nan())) fails :mismatch
 }
 
+test "one used scale of the Allan curve is enough to refuse every time" {
+  // At 64 s, this drift is 1.5 times the noise. At 32 s it's only half of it.
+  runs = [with_drift(white_noise(0, 8192), 0.004), with_drift(white_noise(1, 8192), -0.004)]
+  expect analyze_runs(runs).budget(longest: 32.0).deviation_at(1.0) succeeds
+  expect analyze_runs(runs).budget(longest: 64.0).deviation_at(1.0) fails :mismatch
+}
+
 test "a falling stream has a negative rate, which is seen" {
   budget = analyze(with_drift(white_noise(0, 1024), -0.04)).budget()
   expect budget.drift.low < -0.04 < budget.drift.high < 0.0

@@ -1,5 +1,5 @@
 import math { pi }
-import stability { Analyzer, Budget, Curve, Term }
+import stability { Analyzer, Budget, Curve, Point, Term }
 import ./streams { sizes, white_noise }
 
 type Step = read(F64) | repeat(F64, u8) | alternate(F64, F64, u8) | noise(F64, u8) | gap
@@ -57,6 +57,21 @@ fn plain_hadamard(budget: Budget, t: F64) -> F64 {
     .hypot(k * (t / 6.0).sqrt())
 }
 
+// The Allan deviation of the five terms, from the standard's table.
+fn plain_allan(budget: Budget, t: F64) -> F64 {
+  [q, n, b, k, r] = sizes(budget) else panic("there are five terms")
+  (F64(3).sqrt() * q / t)
+    .hypot(n / t.sqrt())
+    .hypot((2.0 * F64(2).ln() / pi).sqrt() * b)
+    .hypot(k * (t / 3.0).sqrt())
+    .hypot(r * t / F64(2).sqrt())
+}
+
+fn matches(point: Point, expected: F64) -> Bool {
+  tolerance = expected * (0.1 + 4.0 / F64(point.differences).sqrt()) + point.resolution
+  point.deviation.is_near(expected, tolerance)
+}
+
 test "any floats give a sound budget, or a true reason for none" (steps: List<Step>, support: u8) {
   analyzer = analyze_steps(steps)
   usable = analyzer.hadamard().points.filter(point => point.differences >= support)
@@ -79,9 +94,11 @@ test "any floats give a sound budget, or a true reason for none" (steps: List<St
     expect term == :drift or estimate.low >= 0.0
   }
 
-  for point in usable {
-    expected = plain_hadamard(budget, point.tau)
-    tolerance = expected * (0.1 + 4.0 / F64(point.differences).sqrt()) + point.resolution
-    expect point.deviation.is_near(expected, tolerance)
+  expect usable.all(point => matches(point, plain_hadamard(budget, point.tau)))
+  if analyzer.allan().points[..usable.size]
+      .all(point => matches(point, plain_allan(budget, point.tau))) {
+    expect budget.deviation_at(0.3).deviation.is_finite()
+  } else {
+    expect budget.deviation_at(0.3) fails :mismatch
   }
 }
