@@ -1,7 +1,7 @@
 # stability
-How long is it worth averaging a clock or a sensor? This Stet package takes an endless stream of evenly spaced readings, and computes the Allan deviation at averaging times of 1, 2, 4, 8… readings. It also names the likely noise along that curve, and the best averaging time if there is one.
+How long is it worth averaging a clock or a sensor? This Stet package takes an endless stream of evenly spaced readings, and computes the Allan deviation at averaging times of 1, 2, 4, 8… readings. It also names the likely noise along that curve, and the best averaging time if there is one. Its noise budget gives the size of each noise, and the drift rate.
 
-An analyzer holds under 7 KB however long it runs, and a reading takes about 10 ns.
+An analyzer holds under 7 KB however long it runs, a reading takes about 10 ns, and a budget about 1 ms.
 
 ## Using it
 In your project, run `stet add PATH/TO/THIS/FOLDER lab/stability`. Then:
@@ -50,6 +50,7 @@ demo/main.stet is a longer example, with a simulated gyroscope.
 | `run_length()` | Says how many readings there have been since the last gap. |
 | `allan()` | Returns the Allan curve so far. You can go on adding readings. |
 | `hadamard()` | Returns the second-difference (Hadamard) curve, which ignores steady drift. |
+| `budget()` | Returns the noise budget so far, or fails with the reason that there's none. You can go on adding readings. |
 
 Readings are the values that you'd average, such as frequencies, rates or voltages. If you have a clock's time errors, add `(error - previous_error) / interval`.
 
@@ -84,6 +85,91 @@ A scale is *well supported* once it has 30 differences, and no conclusion is dra
 
 The names go by slope alone, so a periodic disturbance, such as a daily temperature cycle, can look like drift on its way up and phase noise on its way down. If the well-supported scales end partway through a bend, it gets its slope's name, so the start of drift is often called a random walk. And a pure random walk starts out flatter than +½, so its first doubling may be `:mixed`.
 
+## A noise budget
+A data sheet or a Kalman filter needs each noise's size. This gives a gyroscope's, in data-sheet units:
+
+```stet
+import lab/stability { Analyzer }
+import random
+
+fn main() {
+  // A gyroscope in degrees a second, read 100 times a second, with N = 0.005 and K = 0.0003.
+  var analyzer = Analyzer.new(0.01), rng = random.new(1), bias = 0.8
+  for _ in 0..2_000_000 {
+    bias += 0.000_03 * rng.normal()
+    analyzer.add(bias + 0.05 * rng.normal())
+  }
+
+  budget = analyzer.budget()
+  Console.print("{budget}\n")
+
+  sheet = [
+    ("Angle random walk", budget.white, 60.0, "°/√h"),
+    ("Bias instability", budget.flicker, 3600.0, "°/h"),
+    ("Rate random walk", budget.random_walk, 3600.0 * 60.0, "°/h/√h"),
+  ]
+
+  for (name, estimate, factor, unit) in sheet {
+    if estimate.is_seen() {
+      Console.print("{name}: {(estimate.value * factor).to_fixed(2)} {unit}")
+    } else {
+      Console.print("{name}: not seen, at most {(estimate.high * factor).to_fixed(2)} {unit}")
+    }
+  }
+
+  Console.print("At 10 s: {(budget.deviation_at(10.0).deviation * 3600.0).to_fixed(2)} °/h")
+}
+```
+```text
+term                            estimate  99% range              unit
+phase or quantization noise, Q  not seen  0.000e0 to 3.261e-5    u·s
+white noise, N                  4.990e-3  4.973e-3 to 5.006e-3   u·√s
+flicker floor, B                not seen  0.000e0 to 6.424e-4    u
+random walk, K                  2.926e-4  2.505e-4 to 3.375e-4   u/√s
+drift rate, R                   not seen  -4.423e-7 to 1.216e-5  u/s
+The scales used are 0.01 s to 327.68 s, and u is the readings' unit.
+
+Angle random walk: 0.30 °/√h
+Bias instability: not seen, at most 2.31 °/h
+Rate random walk: 63.20 °/h/√h
+At 10 s: 6.00 °/h
+```
+
+The five terms are those of IEEE 952, for readings in a unit u. Their squares add up.
+
+| Field | Term | Unit | Allan deviation at t seconds | From °/s to a data sheet |
+|-|-|-|-|-|
+| `phase` | Phase or quantization noise, Q | u·s | √3 Q / t | × 3600, in arcseconds |
+| `white` | White noise, N | u·√s | N / √t | × 60, in °/√h |
+| `flicker` | Flicker floor, B | u | √(2 ln 2 / π) B | × 3600, in °/h |
+| `random_walk` | Random walk, K | u/√s | K √(t / 3) | × 216,000, in °/h/√h |
+| `drift` | Drift rate, R | u/s | abs(R) t / √2 | × 3600², in °/h² |
+
+Each has a `value`, and a range from `low` to `high` that's meant to hold the truth about 99 times in 100. `estimate(term)` picks one by its `Term`. Only R can be negative. A term `is_seen()` when its range excludes zero. **Don't quote the value of one that isn't:** its range says how much could be hiding. Where either of two noises would explain the curve, neither is seen.
+
+The four noises are fitted together to the well-supported scales of the Hadamard curve, by maximum likelihood. `points` has the ones that were used, which run from `shortest()` to `longest()` seconds. If they all count as no noise, the four estimates are zero. To leave out a sensor's own filter or a daily cycle, write `budget(shortest: 0.1, longest: 2000.0)`. Both are inclusive and optional, and `min_differences` is as for a curve.
+
+The drift rate is the least-squares slope of all the readings, with a separate offset for each run between gaps. Its range allows for the slope that the noise has by chance.
+
+A point *matches* an expected deviation E when they differ by at most E × (0.1 + 4 / √differences) plus its resolution. `budget` fails with the first of these that applies.
+
+| Reason | Meaning |
+|-|-|
+| `:bad_times` | A time is negative or NaN, or the shortest exceeds the longest |
+| `:too_few_scales` | Fewer than four scales can be used. By default, that takes 256 readings |
+| `:too_large` | An estimate or an end of its range is beyond an F64 |
+| `:mismatch(tau)` | A used point doesn't match the four noises, and this is the shortest such time |
+
+**`deviation_at(seconds)`** gives the Allan `deviation` that the five estimates imply, and the `largest` term there. That's the earlier in the table on a tie, and none if all are zero. It fails with `:out_of_range` unless the time is from the shortest scale to the longest, inclusive. It fails with `:mismatch` at every time if the measured Allan curve doesn't match the estimates at each used scale, as when the runs drift at different rates.
+
+### The method's limits
+- It knows only these five terms. Anything else, such as a cycle, a filter, a step or drift whose rate changes, is refused if it's large. If it's small, it's taken for the nearest noises, and their ranges may miss. When the curve is further from the fit than chance explains, each scale is allowed up to 10% more error, which widens the ranges but doesn't always prevent that.
+- The ranges assume Gaussian noise whose size doesn't change. Outliers make them too narrow. Those of noises that aren't seen, and of the drift rate then, tend to hold more often than 99 in 100.
+- Telling noises apart takes many scales. Plain white noise is seldom seen in 256 readings, and nearly always in 1,024. Frequent gaps remove the long scales, and can hide a random walk.
+- The drift rate uses every reading, but its range knows only the noise at the used scales. It doesn't allow for a slow cycle that `longest` left out.
+- The table's formulas are for readings that each average their interval. A random walk that steps once a reading also adds white noise of K × interval / √6, which is in N's estimate, though N's range allows for it. Flicker that's sampled rather than averaged can likewise add a little N or Q, and that can be seen.
+- Noise that's near the resolution gets a wide range, however many readings there are.
+
 ## What's proved
 These hold on both curves, for any readings and gaps.
 - Each deviation is made of exactly the right terms. An average is the mean of its two halves, measured from the first reading since the last gap. The terms are the first or second differences of neighboring averages, each used once, and the divisor is 2 or 6 times their count. definition.stet spells that out, in F64 arithmetic. The proof stops at the routine that squares the terms, adds them up and takes the root.
@@ -95,6 +181,11 @@ These hold on both curves, for any readings and gaps.
 - The stretches run without a break from the first point to the last. A doubling that ends at a poorly supported scale is `:unclear`. A noise is named only where both ends are above their `resolution`, and `:quiet` only where neither is.
 - Adding a reading or a gap allocates no memory. The compiler checks that in this package's native build, and not again in yours.
 
+These hold of a budget.
+- It uses exactly the well-supported Hadamard points within the given times. It's given only when each of them matches its four noises, and all its numbers are finite. That's so because it's checked on every call.
+- `:bad_times` and `:too_few_scales` are given exactly when the table says.
+- `deviation_at` answers exactly when the time is in range and the Allan points that the budget kept all match, and a mismatch is the reason that comes first. Its deviation is the table's, in F64 arithmetic, and its largest term is as described.
+
 ## What's only tested
 - That routine for the sum of squares, and how little rounding changes a deviation. The sum is compared with exact integers. The deviations are compared with NIST's published ones for the NBS test data, and with the textbook definition on generated streams with gaps. Other tests use extreme units, large offsets and 67 million readings.
 - That steady drift doesn't change the Hadamard curve, on generated streams with gaps and offsets. Where nothing is rounded, the deviations are the same to the last bit. Otherwise they agree to within their resolutions, unless the noise is so small that it's rounded out of the readings altogether.
@@ -102,7 +193,11 @@ These hold on both curves, for any readings and gaps.
 - That the value of a constant run changes no resolution, noise name or best time.
 - That the default support is 30 differences, and that the shortest scale wins a tie for best.
 - That a noise is named at all, and which one, on simulated noise of each kind. The names are estimates, and can be wrong by chance.
-- The printed table and messages.
+- That a budget is ever given, and how good its estimates and ranges are. Seven kinds of simulated stream are each right at least 90 times in 100. The fit is also tried on exact curves, and the slope is compared with the textbook formula.
+- That apart from rounding, steady drift changes no noise estimate and moves the drift rate by its own rate, and a jump during a gap changes no budget. That's on generated streams with gaps.
+- That scales with no noise give estimates of zero, that each estimate is within its range, and that no noise is negative.
+- When a budget is `:too_large`, which time a `:mismatch` names, and that a budget keeps the right Allan points.
+- The printed tables and messages.
 
 ## What's checked at run time
 The proofs are about calls that return. A call panics if a deviation or a resolution is negative or NaN, or if an index or a count is out of range. No input is known to do that, apart from a negative `min_differences`.

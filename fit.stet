@@ -40,8 +40,8 @@ const bisections = 30
 // Only a point that counts as no noise can be above that, and one below it is as good as exact.
 const widest_ratio = 1e50
 
-// A fit stops once a step lowers the deviance by less than this. It usually takes under ten steps,
-// and the limits only end one on a curve that's nothing like the four noises.
+// A fit stops once a step lowers the deviance by less than this. The limits are for a curve that's
+// nothing like the four noises, where the gains can be slow.
 const least_gain = 1e-12
 const max_steps = 100
 const max_halvings = 30
@@ -124,7 +124,8 @@ fn Row.new(point: Point, unit: F64, slack: F64) -> Row {
   floor = (point.resolution / unit).clamp(1.0 / widest_ratio, widest_ratio).powi(2)
   measured = (noise_in(point) / unit).powi(2) + floor
 
-  // However many differences it has, a point near its resolution says little.
+  // This is half the square of the variance's relative error. Rounding and slack add to chance, so
+  // however many differences it has, a point near its resolution says little.
   spread =
     differences_per_degree / F64(point.differences) + floor / measured / 2.0 + 2.0 * slack * slack
   Row { response: response(F64(point.window)), floor, measured, degrees_of_freedom: 1.0 / spread }
