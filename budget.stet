@@ -1,9 +1,9 @@
 // How much there is of each noise, and the drift rate.
-import arrays
 import math { pi }
 import unicode
 import ./curve { scientific }
 import ./fit { Fit, range_sigmas }
+import ./nonnegative { vector_of }
 import ./point { Point }
 import ./term { Term }
 import ./trend { Trend }
@@ -117,7 +117,7 @@ pub fn draw_up(take points: List<Point>, allan: [Point], trend: Trend, interval:
   claim if succeeds { result.is_representable() and result.matches_its_points() }
 
   [phase, white, flicker, random_walk, drift] =
-    estimates(points, trend, allan[0].resolution, interval)
+    estimates(points, trend, allan[0].resolution, interval) else never
   same_scales = allan.filter(point => points.any(used => used.window == point.window))
   budget = Budget { phase, white, flicker, random_walk, drift, points, allan: same_scales }
   if not Term.all.all(term => budget.estimate(term).is_finite()) { fail :too_large }
@@ -128,19 +128,19 @@ pub fn draw_up(take points: List<Point>, allan: [Point], trend: Trend, interval:
 }
 
 // Returns each term's estimate, in Term's order. `resolution` is that of a single reading.
-fn estimates(points: [Point], trend: Trend, resolution: F64, interval: F64) -> [Estimate; 5] {
+fn estimates(points: [Point], trend: Trend, resolution: F64, interval: F64) -> List<Estimate> {
   fit = Fit.new(points)
   lows = fit.lows()
   highs = fit.highs()
 
   // A walk that's too small to see can still have most of the slope. Halfway to the most that could
   // be there gives about the right odds in simulations.
-  chance = trend.chance_slope(arrays.filled_by(at => (fit.best[at] + highs[at]) / 2.0)) * fit.unit
+  chance = trend.chance_slope(vector_of(at => (fit.best[at] + highs[at]) / 2.0)) * fit.unit
   margin = range_sigmas * chance + trend.rounding(resolution)
   slope = trend.slope()
 
-  arrays.filled_by(at => {
-    term = Term.all[at]
+  Term.all.map(term => {
+    at = Int(term)
     (value, low, high) = if term == :drift {
       (slope, slope - margin, slope + margin)
     } else {

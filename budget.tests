@@ -1,7 +1,11 @@
 // A budget of exactly these sizes, for 1 s to 1,000 s.
-fn budget_of(sizes: [F64; 5]) -> Budget {
-  [phase, white, flicker, random_walk, drift] =
-    arrays.map(sizes, size => Estimate { value: size, low: size, high: size })
+fn budget_of(sizes: [F64]) -> Budget {
+  [phase, white, flicker, random_walk, drift] = sizes.map(size => Estimate {
+    value: size,
+    low: size,
+    high: size,
+  }) else panic("there are five terms")
+
   points = List.filled_by(4, at => {
     Point { window: 1 << at, tau: F64(10).powi(at), deviation: 0.0, differences: 30 }
   })
@@ -19,7 +23,7 @@ test "each term gives the deviation in the standard's table" {
   )
 
   prediction =
-    budget_of(arrays.filled_by(at => if at == Int(term) { size } else { 0.0 })).deviation_at(12.0)
+    budget_of(Term.all.map(other => if other == term { size } else { 0.0 })).deviation_at(12.0)
   expect prediction.deviation.is_near(deviation, 1e-7)
   expect prediction.largest == term
 }

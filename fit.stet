@@ -2,8 +2,7 @@
 //
 // A Vector here holds the squares of Q, N, B and K, in that order. Time is counted in readings and
 // values in the fit's own `unit`, so that no square overflows or vanishes.
-import arrays
-import ./nonnegative { Equation, Vector, dot }
+import ./nonnegative { Equation, Vector, dot, vector_of }
 import ./point { Point }
 import ./term
 
@@ -80,7 +79,7 @@ pub fn Fit.size(self, square: F64) -> F64 { square.sqrt() * @unit }
 
 // The least of each noise that the curve allows, whatever the others have to be.
 pub fn Fit.lows(self) -> Vector {
-  var lows: Vector = arrays.filled_by(at => if @allows(at, 0.0) { 0.0 } else { @limit(at, 0.0) })
+  var lows = vector_of(at => if @allows(at, 0.0) { 0.0 } else { @limit(at, 0.0) })
 
   // A walk that steps once a reading has the curve of a smooth one plus this much white noise.
   lows[1] = max(lows[1] - @highest(3) / 6.0, 0.0)
@@ -88,7 +87,7 @@ pub fn Fit.lows(self) -> Vector {
 }
 
 // The most of each.
-pub fn Fit.highs(self) -> Vector { arrays.filled_by(at => @highest(at)) }
+pub fn Fit.highs(self) -> Vector { vector_of(at => @highest(at)) }
 
 fn Fit.highest(self, noise: Int) -> F64 {
   // Start with enough to double the variance somewhere.
@@ -132,7 +131,7 @@ fn Row.new(point: Point, unit: F64, slack: F64) -> Row {
 }
 
 fn response(window: F64) -> Vector {
-  arrays.map(term.noises, noise => noise.hadamard(1.0, window).powi(2))
+  vector_of(at => term.noises[at].hadamard(1.0, window).powi(2))
 }
 
 fn Row.expected(self, noises: Vector) -> F64 { dot(@response, noises) + @floor }
@@ -148,7 +147,7 @@ fn Row.holding(take self, noise: Int, amount: F64) -> Row {
 fn Row.equation(self, expected: F64) -> Equation {
   weight = @degrees_of_freedom.sqrt() / expected
   Equation {
-    coefficients: arrays.map(@response, variance => variance * weight),
+    coefficients: vector_of(at => @response[at] * weight),
     target: (@measured - @floor) * weight,
   }
 }

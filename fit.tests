@@ -14,7 +14,7 @@ fn curve_of(q: F64, n: F64, b: F64, k: F64) -> List<Point> {
   })
 }
 
-fn Fit.sizes(self, noises: Vector) -> Vector { arrays.map(noises, square => @size(square)) }
+fn Fit.sizes(self, noises: Vector) -> Vector { vector_of(at => @size(noises[at])) }
 
 test "any mix of the noises is recovered from its exact curve, in any unit" {
   truth = [each(0.0, 3.0), each(1e-3, 1.0), each(0.0, 0.2), each(0.0, 0.01)]
@@ -75,12 +75,12 @@ test "where either of two noises would explain the curve, neither is ruled in" {
   points = curve_of(0.0, 1.0, 0.013, 0.000_066)
   fit = Fit.new(points)
   expect deviance(fit.rows, [0.0, fit.best[1], 0.0, 0.0]) > 15.0
-  expect arrays.map(fit.lows(), low => low > 0.0) == [false, true, false, false]
+  expect fit.lows().map(low => low > 0.0) == [false, true, false, false]
 }
 
 test "a walk that steps once a reading doesn't rule in white noise" {
   fit = Fit.new(curve_of(0.0, F64(1.0 / 6.0).sqrt(), 0.0, 1.0))
-  expect arrays.map(fit.lows(), low => low > 0.0) == [false, false, false, true]
+  expect fit.lows().map(low => low > 0.0) == [false, false, false, true]
 }
 
 test "about as much as the resolution could be hiding in points that count as no noise" {
@@ -94,7 +94,7 @@ test "a curve that sags a little at its shortest scales doesn't rule in a walk" 
   points[0].deviation *= 0.9
   points[1].deviation *= 0.97
   fit = Fit.new(points)
-  expect arrays.map(fit.lows(), low => low > 0.0) == [false, false, true, false]
+  expect fit.lows().map(low => low > 0.0) == [false, false, true, false]
   expect fit.sizes(fit.lows())[2] < 1.0 < fit.sizes(fit.highs())[2]
   expect Fit.with_slack(points, 0.0).lows()[3] > 0.0
 }
