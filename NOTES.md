@@ -1,9 +1,9 @@
 # Notes
 
 ## Open questions about the spec
-- **Is a random walk that steps once a reading also white noise?** Its curves are exactly those of the table's K plus white noise of K × interval / √6. The estimates follow the table, so that the deviation they imply is the measured one, and N's estimate includes that much. N's range reaches down far enough to leave it out, so a walk alone doesn't make N seen. The alternative is to take it out of the estimate too, and then such a stream's Allan curve wouldn't match at the shortest scale.
-- **Is the end of a range a "result" that can be too large?** Yes, even an unseen term's. The alternative is a budget with an infinite range.
-- **What of a result too small to represent?** It rounds to zero, and the points are matched against that. So a noise that's lost this way gives a mismatch, and not a budget of zeros.
+- **What does the time error after a gap or a refusal make?** No reading: it starts a new run, like the very first. The one before it isn't an interval earlier, so their difference would span what's missing (rule 2). One lost time error therefore costs two readings.
+- **Can a time error that's refused for its reading start the next run?** No, it counts as missing, like any refused value. The alternative saves one reading after a real step, but a lone wild value would then get the good one after it refused too.
+- **Should the resolution allow for the rounding of the time errors themselves?** It doesn't, since the results have to be exactly those of the readings. So rounding of about 1e-16 of the time errors' size can be named as phase noise, and be seen as Q. README.md warns of it.
 
 ## Rules that must always hold
 1. The curves are the Allan and Hadamard deviations of my readings, whatever their unit or offset.
@@ -15,7 +15,9 @@
 7. I can feed it forever, and its memory doesn't grow.
 8. A budget is given only when every point that it used matches it.
 9. Apart from rounding, steady drift changes no noise estimate and moves the drift rate by just its own rate, and a jump during a gap changes nothing in a budget.
-10. Adding a reading allocates nothing.
+10. Adding a reading or a time error allocates nothing.
+11. I get exactly the results of the readings that my time errors make.
+12. An analyzer takes one kind of input for its whole life.
 
 ## Other rules
 - The worse scales on each side of a best time needn't be its next neighbors.
@@ -25,7 +27,10 @@
 - If scales tie for lowest, the shortest is the best.
 - A deviation no larger than its point's `resolution` is reported as computed, but counts as no noise. The resolution is 2^-52 times the largest |reading| + |reading - its run's first reading| among each run's readings up to its last nonzero difference at that scale, and at least 2^-1074. So a constant run never raises it.
 - A budget's longest time may be infinite, which sets no limit. An infinite shortest time leaves too few scales.
+- A budget is too large even if it's only the range of an unseen term that overflows.
+- A budget's result that's too small to represent rounds to zero, and the points are matched against that. So a noise that's lost this way gives a mismatch.
 - In a budget, a scale that counts as no noise is still used. It says only that the noise there is no more than about its resolution.
 - The drift rate uses every reading, whatever times the caller gives. Its range allows for noise that could be hiding as well as noise that's seen, and for rounding.
 - The deviation at a time, and the largest term there, go by all five estimates, seen or not.
 - When the Allan curve doesn't match a budget, that's the reason given for every time, even one that's out of range or not a number.
+- When a time error and the reading that it would make are both out of range, the refusal blames the time error.
