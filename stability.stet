@@ -16,12 +16,15 @@ import ./noise
 import ./point
 import ./scale { Scale, Statistic }
 import ./term
+import ./time_errors
 import ./trend { Trend }
 
+pub type BadTimeError = time_errors.BadTimeError
 pub type Best = best.Best
 pub type Budget = budget.Budget
 pub type Curve = curve.Curve
 pub type Estimate = budget.Estimate
+pub type Fault = time_errors.Fault
 pub type NoBudget = budget.NoBudget
 pub type NoPrediction = budget.NoPrediction
 pub type Noise = noise.Noise
@@ -29,6 +32,7 @@ pub type Point = point.Point
 pub type Prediction = budget.Prediction
 pub type Stretch = noise.Stretch
 pub type Term = term.Term
+pub type TimeErrorAnalyzer = time_errors.TimeErrorAnalyzer
 
 // A scale is well supported once it has this many differences. At 30, its error bar is 18%.
 pub const default_min_differences = 30
