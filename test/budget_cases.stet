@@ -1,7 +1,7 @@
 // Draws up budgets for 100 simulated streams of each kind, and checks that at least 90 are right.
 import math { pi }
 import random { Rng }
-import stability { Analyzer, Budget, Term }
+import stability { Analyzer, Budget, Term, TimeErrorAnalyzer }
 
 // A stream's true Q, N, B, K and R, and the chance that a reading is lost.
 data Sensor {
@@ -138,6 +138,15 @@ fn leaves_out_a_daily_cycle(seed: Int) -> Bool {
     and is_within(budget.white.value, 5.0, 7.746)
 }
 
+fn measures_the_jitter_of_a_pulse(seed: Int) -> Bool {
+  var clock = TimeErrorAnalyzer.new(1.0), rng = random.new(seed)
+  for second in 0..100_000 { clock.add(2e-9 * F64(second) + 5e-9 * rng.normal()) }
+
+  budget = clock.budget()
+  Term.all.filter(term => budget.estimate(term).is_seen()) == [:phase]
+    and is_within(budget.phase.value, 2.0, 5e-9)
+}
+
 // A refusal that a case doesn't expect fails the whole script.
 fn check<E>(name: Str, holds: fn(Int) -> Bool fails E) fails E {
   var count = 0
@@ -154,4 +163,5 @@ fn main() {
   check("all four noises", separates_four_noises)
   check("a walk alone", sees_only_a_walk_in_a_walk)
   check("a daily cycle", leaves_out_a_daily_cycle)
+  check("a receiver's pulse", measures_the_jitter_of_a_pulse)
 }
