@@ -35,3 +35,8 @@ pub spec fn pair_means(values: [F64]) -> [F64] {
 pub spec fn steps(values: [F64]) -> [F64] {
   range_list(0, values.size - 1).map(at => values[at + 1] - values[at])
 }
+
+// The readings that a run of time errors makes.
+pub spec fn readings_from(time_errors: [F64], interval: F64) -> [F64] {
+  steps(time_errors).map(step => step / interval)
+}

@@ -1,6 +1,7 @@
 // Analyzes a clock from its time errors, which say how many seconds it's ahead of its reference.
 import ./budget { Budget, NoBudget }
 import ./curve { Curve }
+import ./definition { readings_from }
 import ./stability { Analyzer, BadInterval, default_min_differences, max_reading }
 
 // What was out of range: the time error itself, or only the reading that it would make.
@@ -23,16 +24,49 @@ pub type TimeErrorAnalyzer {
 
   // The latest time error, unless there has been a gap since.
   latest: F64? = none,
+
+  // The runs of time errors that have ended, and the current one.
+  past_runs: ProofOnly<List<List<F64>>> = proof_only([]),
+  run: ProofOnly<List<F64>> = proof_only([]),
 }
+  claim identical(@latest, @run.last())
+  claim identical(
+    @frequencies.readings(),
+    @time_errors().map(run => readings_from(run, @frequencies.interval)),
+  )
+  claim every method { identical(@frequencies.interval, old @frequencies.interval) }
 
 // Starts a stream whose time errors are `interval` seconds apart.
 pub fn TimeErrorAnalyzer.new(interval: F64) -> TimeErrorAnalyzer fails BadInterval {
+  claim succeeds == (0.0 < interval <= 1e280)
+  claim if succeeds {
+    identical(result.time_errors(), [[]]) and result.frequencies.interval == interval
+  }
+
   TimeErrorAnalyzer { frequencies: Analyzer.new(interval) }
 }
 
 // Adds the next time error, which makes a reading unless it's the first since a gap. It fails if
 // either is NaN, infinite or beyond `max_reading`, and the time error then counts as missing.
 pub fn TimeErrorAnalyzer.add(edit self, time_error: F64) fails BadTimeError {
+  spec is_in_range = time_error.is_finite() and -1e300 <= time_error <= 1e300
+  spec reading = readings_from(old @run + [time_error], old @frequencies.interval).last()
+
+  claim never allocates
+  claim succeeds == (is_in_range and if reading is some(made) { -1e300 <= made <= 1e300 })
+  claim if fails BadTimeError(refusal) {
+    identical(refusal.time_error, time_error) and (refusal.fault == :reading) == is_in_range
+  }
+
+  claim if fails { @frequencies.has_only_totals_of(old @frequencies) }
+
+  // The time error makes the current run longer, or else ends it.
+  claim if succeeds {
+    identical(@time_errors(), old @past_runs + [old @run + [time_error]])
+  } else {
+    identical(@time_errors(), (old self).time_errors() + [[]])
+  }
+
   if not (time_error.abs() <= max_reading) {
     @mark_gap()
     fail BadTimeError { time_error, fault: :time_error }
@@ -41,29 +75,46 @@ pub fn TimeErrorAnalyzer.add(edit self, time_error: F64) fails BadTimeError {
   if @latest is some(previous) {
     @frequencies.add((time_error - previous) / @frequencies.interval) catch _ {
       @latest = none  // The refused reading has already ended the run of frequencies.
+      @past_runs = proof_only(@past_runs + [@run])
+      @run = proof_only([])
       fail BadTimeError { time_error, fault: :reading }
     }
   }
 
   @latest = time_error
+  @run = proof_only(@run + [time_error])
 }
 
 // Says that one or more time errors are missing here, so the next one makes no reading.
 pub fn TimeErrorAnalyzer.mark_gap(edit self) {
+  claim never allocates
+  claim identical(@time_errors(), (old self).time_errors() + [[]])
+  claim @frequencies.has_only_totals_of(old @frequencies)
+
   @frequencies.mark_gap()
   @latest = none
+  @past_runs = proof_only(@past_runs + [@run])
+  @run = proof_only([])
 }
 
 // How many readings the time errors since the last gap have made.
-pub fn TimeErrorAnalyzer.run_length(self) -> Int { @frequencies.run_length() }
+pub fn TimeErrorAnalyzer.run_length(self) -> Int {
+  claim result == max(@run.size - 1, 0)
+
+  @frequencies.run_length()
+}
 
 // As `Analyzer.allan`, in seconds per second.
 pub fn TimeErrorAnalyzer.allan(self, min_differences: Size = default_min_differences) -> Curve {
+  claim identical(result, @frequencies.allan(min_differences))
+
   @frequencies.allan(min_differences)
 }
 
 // As `Analyzer.hadamard`, in seconds per second.
 pub fn TimeErrorAnalyzer.hadamard(self, min_differences: Size = default_min_differences) -> Curve {
+  claim identical(result, @frequencies.hadamard(min_differences))
+
   @frequencies.hadamard(min_differences)
 }
 
@@ -76,3 +127,10 @@ pub fn TimeErrorAnalyzer.budget(
 ) -> Budget fails NoBudget {
   @frequencies.budget(min_differences, shortest, longest)
 }
+
+// The rest of this file is only for claims, and is never compiled.
+
+// Each run of time errors so far, ending with the current one.
+pub spec fn TimeErrorAnalyzer.time_errors(self) -> [List<F64>] { @past_runs + [@run] }
+
+pub spec fn TimeErrorAnalyzer.current_run(self) -> [F64] { @run }
