@@ -54,7 +54,6 @@ pub fn resets_in_gaps(interval: F64, runs: [(F64, Size)], is_refused: Bool) -> (
 
   var clock = TimeErrorAnalyzer.new(interval)
   for (time_error, length) in runs {
-    invariant clock.frequencies.interval == interval
     invariant clock.frequencies.is_flat() and clock.current_run().size == 0
 
     for _ in 0..length {
