@@ -1,5 +1,5 @@
 # stability
-How long is it worth averaging a clock or a sensor? This Stet package takes an endless stream of evenly spaced readings, and computes the Allan deviation at averaging times of 1, 2, 4, 8… readings. It also names the likely noise along that curve, and the best averaging time if there is one. Its noise budget gives the size of each noise, and the drift rate.
+How long is it worth averaging a clock or a sensor? This Stet package takes an endless stream of evenly spaced readings, or a clock's time errors, and computes the Allan deviation at averaging times of 1, 2, 4, 8… readings. It also names the likely noise along that curve, and the best averaging time if there is one. Its noise budget gives the size of each noise, and the drift rate.
 
 An analyzer holds under 7 KB however long it runs, a reading takes about 10 ns, and a budget about 1 ms.
 
@@ -52,7 +52,45 @@ demo/main.stet is a longer example, with a simulated gyroscope.
 | `hadamard()` | Returns the second-difference (Hadamard) curve, which ignores steady drift. |
 | `budget()` | Returns the noise budget so far, or fails with the reason that there's none. You can go on adding readings. |
 
-Readings are the values that you'd average, such as frequencies, rates or voltages. If you have a clock's time errors, add `(error - previous_error) / interval`.
+Readings are the values that you'd average, such as frequencies, rates or voltages.
+
+## Measuring a clock from its time errors
+A time-interval counter logs how far a clock is ahead of its reference, in seconds. A `TimeErrorAnalyzer` takes that log as it is:
+
+```stet
+import lab/stability { TimeErrorAnalyzer }
+import random
+
+fn main() {
+  // A receiver's pulse, timed once a second. It gains 2 ns a second, and has 5 ns of jitter.
+  var clock = TimeErrorAnalyzer.new(1.0), rng = random.new(1)
+  for second in 0..100_000 { clock.add(2e-9 * F64(second) + 5e-9 * rng.normal()) }
+
+  Console.print("Readings: {clock.run_length()}")
+  Console.print("At 1 s: {(clock.allan().points[0].deviation * 1e9).to_fixed(2)} ns/s")
+  Console.print("Jitter: {(clock.budget().phase.value * 1e9).to_fixed(2)} ns")
+}
+```
+```text
+Readings: 99999
+At 1 s: 8.67 ns/s
+Jitter: 5.00 ns
+```
+
+Each time error after the first makes one reading: that time error minus the one before it, divided by the interval. The calls and the limits on the interval are an `Analyzer`'s, and the run length, curves and budget are exactly those of these readings. For code that reads an `Analyzer`, `clock.frequencies` is the one that holds them.
+
+**The results are in seconds per second,** which is fractional frequency and has no dimension. A deviation of 1e-9 is a nanosecond a second. That's also a budget's unit u, so Q is in seconds, N in √s, B has no unit, K is in 1/√s and R in 1/s.
+
+`add` fails with a `BadTimeError`, which has the `time_error` that you gave and the first `fault` that applies.
+
+| Fault | Meaning |
+|-|-|
+| `:time_error` | It's NaN, infinite or beyond ±1e300 |
+| `:reading` | The reading that it would make is beyond ±1e300 |
+
+Either way it counts as missing. The first time error after a refusal or `mark_gap()` makes no reading, so a clock can be reset during a gap.
+
+A point's `resolution` covers the readings' rounding, but not that of the time errors, which is about 1e-16 of their size. If your clock's jitter is no larger, that rounding can look like noise, or make a budget a `:mismatch`. So log how far off the clock is, and not a timestamp such as the seconds since 1970.
 
 ## Reading a curve
 **`points`** has each scale's `window` in readings, `tau` in seconds, `deviation` in the readings' unit, and count of `differences`. Averages don't overlap. A point's `error()` is a rough error bar, which is deviation / √differences plus its `resolution`.
@@ -186,6 +224,12 @@ These hold of a budget.
 - `:bad_times` and `:too_few_scales` are given exactly when the table says.
 - `deviation_at` answers exactly when the time is in range and the Allan points that the budget kept all match, and a mismatch is the reason that comes first. Its deviation is the table's, in F64 arithmetic, and its largest term is as described.
 
+These hold for any time errors and gaps.
+- `frequencies` has been given exactly the readings that the time errors make, in F64 arithmetic, and the run length and both curves are its own. No reading or difference spans a gap or a refused time error.
+- An interval or a time error is refused exactly when this page says. A time error's refusal carries what was given, and the right fault.
+- A clock whose time error is constant has zero deviation, however far it's reset during gaps.
+- Adding a time error or a gap allocates no memory, by the same check as for readings.
+
 ## What's only tested
 - That routine for the sum of squares, and how little rounding changes a deviation. The sum is compared with exact integers. The deviations are compared with NIST's published ones for the NBS test data, and with the textbook definition on generated streams with gaps. Other tests use extreme units, large offsets and 67 million readings.
 - That steady drift doesn't change the Hadamard curve, on generated streams with gaps and offsets. Where nothing is rounded, the deviations are the same to the last bit. Otherwise they agree to within their resolutions, unless the noise is so small that it's rounded out of the readings altogether.
@@ -193,10 +237,11 @@ These hold of a budget.
 - That the value of a constant run changes no resolution, noise name or best time.
 - That the default support is 30 differences, and that the shortest scale wins a tie for best.
 - That a noise is named at all, and which one, on simulated noise of each kind. The names are estimates, and can be wrong by chance.
-- That a budget is ever given, and how good its estimates and ranges are. Seven kinds of simulated stream are each right at least 90 times in 100. The fit is also tried on exact curves, and the slope is compared with the textbook formula.
+- That a budget is ever given, and how good its estimates and ranges are. Eight kinds of simulated stream are each right at least 90 times in 100. The fit is also tried on exact curves, and the slope is compared with the textbook formula.
 - That apart from rounding, steady drift changes no noise estimate and moves the drift rate by its own rate, and a jump during a gap changes no budget. That's on generated streams with gaps.
 - That scales with no noise give estimates of zero, that each estimate is within its range, and that no noise is negative.
 - When a budget is `:too_large`, which time a `:mismatch` names, and that a budget keeps the right Allan points.
+- That time errors give the same resolutions, noise names, best times and budget as adding their readings by hand. That's on generated logs with gaps and refusals.
 - The printed tables and messages.
 
 ## What's checked at run time
