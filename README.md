@@ -209,29 +209,36 @@ A point *matches* an expected deviation E when they differ by at most E × (0.1 
 - Noise that's near the resolution gets a wide range, however many readings there are.
 
 ## What's proved
+Several of these rules use a point's `resolution`, in an error bar, a noise name or a match. They take it as given, since its size is only tested.
+
 These hold on both curves, for any readings and gaps.
-- Each deviation is made of exactly the right terms. An average is the mean of its two halves, measured from the first reading since the last gap. The terms are the first or second differences of neighboring averages, each used once, and the divisor is 2 or 6 times their count. definition.stet spells that out, in F64 arithmetic. The proof stops at the routine that squares the terms, adds them up and takes the root.
+- Each deviation is made of exactly the right differences: the first or second differences of neighboring averages, each used once. The sum of their squares is divided by 2 or 6 times their count. Working out that sum and its root is only tested.
+- Each average is the mean of its two halves in F64 arithmetic, after its run's first reading is subtracted. A *run* is the readings between gaps. How much that rounds away isn't proved, and a first reading some 1e16 times the noise can erase the run's noise. definition.stet has the formulas.
 - The windows are 1, 2, 4… with none skipped, and each `tau` is its window times the interval.
 - Each scale's count is exactly the number of differences that fit between the gaps, and every scale that has a difference is on the curve.
 - No difference spans a gap or a refused reading. Both erase every earlier average, so a jump during one never enters a deviation.
 - A constant stream has zero deviation, whatever its value and wherever its gaps are.
-- A best time is named only when it's well supported, and a well-supported scale on each side is higher by more than both error bars. No well-supported scale is lower. When none is named, the reason that's given is true, as the table above defines it. With `:no_gain`, no well-supported scale clearly beats the shortest of them, and with `:no_rise_yet`, none clearly beats the longest.
-- The stretches run without a break from the first point to the last. A doubling that ends at a poorly supported scale is `:unclear`. A noise is named only where both ends are above their `resolution`, and `:quiet` only where neither is.
+- A best time is named only when it's well supported, and a well-supported scale on each side is higher by more than both error bars. No well-supported scale is lower.
+- When no best time is named, the reason that's given is true. With `:no_gain`, no well-supported scale clearly beats the shortest of them, and with `:no_rise_yet`, none clearly beats the longest.
+- The stretches run without a break from the first point to the last. The step from one point to the next is `:unclear` if it ends at a poorly supported scale. A noise is named only where both ends are above their `resolution`, and `:quiet` only where neither is.
 - Adding a reading or a gap allocates no memory. The compiler checks that in this package's native build, and not again in yours.
 
-These hold of a budget.
-- It uses exactly the well-supported Hadamard points within the given times. It's given only when each of them matches its four noises, and all its numbers are finite. That's so because it's checked on every call.
-- `:bad_times` and `:too_few_scales` are given exactly when the table says.
-- `deviation_at` answers exactly when the time is in range and the Allan points that the budget kept all match, and a mismatch is the reason that comes first. Its deviation is the table's, in F64 arithmetic, and its largest term is as described.
+These hold of an `Analyzer`'s budget. None of them says that its estimates or ranges are right.
+- Its `points` are exactly the well-supported Hadamard points within the given times.
+- It's given only when each of those points matches its four noises, and its estimates and ranges are finite. That's checked on every call. A match is loose, from 10% with many differences to 83% with 30, and a stream that isn't these noises can still match.
+- It fails with `:bad_times` or `:too_few_scales` exactly when the table of reasons says.
+- `deviation_at` fails with `:mismatch` exactly when one of the Allan points that it checks doesn't match. That it checks the right ones is only tested. Otherwise it answers exactly when the time is in range.
+- Its answer is the deviation that the five terms' formulas give, in F64 arithmetic, and the term that's largest there.
 
 These hold for any time errors and gaps.
-- `frequencies` has been given exactly the readings that the time errors make, in F64 arithmetic, and the run length and both curves are its own. No reading or difference spans a gap or a refused time error.
+- The run length and both curves are exactly those of the readings that the time errors make, in F64 arithmetic. So is the budget, but that's only tested.
+- No reading or difference spans a gap or a refused time error.
 - An interval or a time error is refused exactly when this page says. A time error's refusal carries what was given, and the right fault.
 - A clock whose time error is constant has zero deviation, however far it's reset during gaps.
 - Adding a time error or a gap allocates no memory, by the same check as for readings.
 
 ## What's only tested
-- That routine for the sum of squares, and how little rounding changes a deviation. The sum is compared with exact integers. The deviations are compared with NIST's published ones for the NBS test data, and with the textbook definition on generated streams with gaps. Other tests use extreme units, large offsets and 67 million readings.
+- The sum of squares and its root, and how little rounding changes a deviation. The sum is compared with exact integers. The deviations are compared with NIST's published ones for the NBS test data, and with the textbook definition on generated streams with gaps. Other tests use extreme units, large offsets and 67 million readings.
 - That steady drift doesn't change the Hadamard curve, on generated streams with gaps and offsets. Where nothing is rounded, the deviations are the same to the last bit. Otherwise they agree to within their resolutions, unless the noise is so small that it's rounded out of the readings altogether.
 - The `resolution`, which is an estimate and not a proved bound. Noiseless ramps, with offsets and rates across the range of F64, stay within it on the Hadamard curve. With subnormal readings, under 2.2e-308, a scale that has few differences can be off by about twice as much. It doesn't cover rounding in your own arithmetic on larger numbers, or an instrument's.
 - That the value of a constant run changes no resolution, noise name or best time.
@@ -240,7 +247,7 @@ These hold for any time errors and gaps.
 - That a budget is ever given, and how good its estimates and ranges are. Eight kinds of simulated stream are each right at least 90 times in 100. The fit is also tried on exact curves, and the slope is compared with the textbook formula.
 - That apart from rounding, steady drift changes no noise estimate and moves the drift rate by its own rate, and a jump during a gap changes no budget. That's on generated streams with gaps.
 - That scales with no noise give estimates of zero, that each estimate is within its range, and that no noise is negative.
-- When a budget is `:too_large`, which time a `:mismatch` names, and that a budget keeps the right Allan points.
+- When a budget is `:too_large`, which time a `:mismatch` names, and that `deviation_at` checks the right Allan points.
 - That time errors give the same resolutions, noise names, best times and budget as adding their readings by hand. That's on generated logs with gaps and refusals.
 - The printed tables and messages.
 
