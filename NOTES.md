@@ -1,9 +1,7 @@
 # Notes
 
 ## Open questions about the spec
-- **What does the time error after a gap or a refusal make?** No reading: it starts a new run, like the very first. The one before it isn't an interval earlier, so their difference would span what's missing (rule 2). One lost time error therefore costs two readings.
-- **Can a time error that's refused for its reading start the next run?** No, it counts as missing, like any refused value. The alternative saves one reading after a real step, but a lone wild value would then get the good one after it refused too.
-- **Should the resolution allow for the rounding of the time errors themselves?** It doesn't, since the results have to be exactly those of the readings. So rounding of about 1e-16 of the time errors' size can be named as phase noise, and be seen as Q. README.md warns of it.
+None.
 
 ## Rules that must always hold
 1. The curves are the Allan and Hadamard deviations of my readings, whatever their unit or offset.
