@@ -1,6 +1,6 @@
 // Streams and helpers that several tests share.
 import random
-import stability { Analyzer, Budget, Curve, Point, Term }
+import stability { Analyzer, Budget, Curve, Point, Term, TimeErrorAnalyzer }
 
 pub fn analyze(readings: [F64], interval: F64 = 1.0) -> Analyzer {
   var analyzer = Analyzer.new(interval)
@@ -18,6 +18,12 @@ pub fn analyze_runs(runs: [List<F64>]) -> Analyzer {
   analyzer
 }
 
+pub fn measure(time_errors: [F64], interval: F64 = 1.0) -> TimeErrorAnalyzer {
+  var clock = TimeErrorAnalyzer.new(interval)
+  for time_error in time_errors { clock.add(time_error) }
+  clock
+}
+
 // A curve's points without their resolution, which depends on the size of the readings.
 pub fn measured(curve: Curve) -> List<Point> {
   curve.points.map(point => Point { ..point, resolution: 0.0 })
@@ -30,6 +36,11 @@ pub fn white_noise(seed: Int, count: Size) -> List<F64> {
 
 pub fn with_drift(readings: [F64], rate: F64) -> List<F64> {
   List.filled_by(readings.size, at => readings[at] + rate * F64(at))
+}
+
+// The time errors of README.md's pulse, which gains 2 ns a second and has 5 ns of jitter.
+pub fn pulse(seed: Int, count: Size) -> List<F64> {
+  with_drift(white_noise(seed, count).map(noise => 5e-9 * noise), 2e-9)
 }
 
 pub fn seen_terms(budget: Budget) -> List<Term> {

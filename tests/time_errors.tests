@@ -1,14 +1,8 @@
 import stability { BadInterval, BadTimeError, Curve, TimeErrorAnalyzer }
-import ./streams { analyze, analyze_runs, seen_terms, sizes, with_drift }
+import ./streams { analyze, analyze_runs, measure, seen_terms, sizes, with_drift }
 
 // These make the NBS test data.
 const nbs_time_errors = [0.0, 892.0, 1701.0, 2524.0, 3322.0, 3993.0, 4637.0, 5520.0, 6423.0, 7100.0]
-
-fn measure(time_errors: [F64], interval: F64 = 1.0) -> TimeErrorAnalyzer {
-  var clock = TimeErrorAnalyzer.new(interval)
-  for time_error in time_errors { clock.add(time_error) }
-  clock
-}
 
 // Each point's time, deviation and count of differences.
 fn rows(curve: Curve) -> List<(F64, Text, Int)> {
