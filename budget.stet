@@ -61,6 +61,9 @@ pub type NoBudget =
   | too_few_scales
   // An estimate or an end of its range is beyond an F64.
   | too_large
+  // The shortest time, in seconds, at which one second difference stands out from the rest, as it
+  // does at a step or an outlier. That may be below the caller's shortest time.
+  | stands_out(F64)
   // The shortest time, in seconds, at which the second-difference curve doesn't match the noises.
   | mismatch(F64)
 
@@ -72,6 +75,9 @@ pub NoBudget is Shown {
       :too_few_scales =>
         "no budget: fewer than {min_scales} scales are well supported and within the times"
       :too_large => "no budget: a result is too large to represent"
+      :stands_out(tau) =>
+        "no budget: a second difference stands out at {tau} s, so look for a step or an outlier, "
+          + "and mark a gap in its place"
       :mismatch(tau) =>
         "no budget: the four noises don't match the second-difference curve at {tau} s"
     }

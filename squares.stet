@@ -69,6 +69,24 @@ pub spec fn root_mean_square(terms: [F64], divisor: F64) -> F64 {
   total_of(terms).root_over(F64(terms.size) * divisor)
 }
 
+// Whether the largest square is more than 64 times the mean of them all, and more than 2% of their
+// sum.
+pub spec fn one_stands_out(terms: [F64]) -> Bool {
+  total = total_of(terms)
+  scaled = largest_magnitude(terms) / total.unit
+  square = scaled * scaled
+  square * F64(terms.size) > 64.0 * total.sum and square * 100.0 > 2.0 * total.sum
+}
+
+spec fn largest_magnitude(terms: [F64]) -> F64 {
+  claim every term in terms { not (term.abs() > result) }
+  claim result == 0.0 or any term in terms { term.abs() == result }
+
+  last = terms.last() else return 0.0
+  earlier = largest_magnitude(terms[..terms.size - 1])
+  if last.abs() > earlier { last.abs() } else { earlier }
+}
+
 spec fn total_of(terms: [F64]) -> Total {
   last = terms.last() else return Total {}
   total_of(terms[..terms.size - 1]).plus(last)

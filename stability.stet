@@ -15,6 +15,7 @@ import ./definition {
 import ./noise
 import ./point
 import ./scale { Scale, Statistic }
+import ./squares { one_stands_out }
 import ./term
 import ./time_errors
 import ./trend { Trend }
@@ -212,12 +213,30 @@ pub fn Analyzer.budget(
 ) -> Budget fails NoBudget {
   spec has_bad_times =
     shortest.is_nan() or longest.is_nan() or shortest < 0.0 or longest < 0.0 or shortest > longest
-  spec usable = budget.within(@points(:hadamard), min_differences, shortest, longest)
+  spec hadamard = @points(:hadamard)
+  spec usable = budget.within(hadamard, min_differences, shortest, longest)
 
   claim (fails :bad_times) == has_bad_times
   claim (fails :too_few_scales) == (not has_bad_times and usable.size < 4)
   claim if succeeds { identical(result.points, usable) }
   claim if succeeds { result.is_representable() and result.matches_its_points() }
+
+  // A second difference that stands out is refused at any scale up to the longest that's used. That
+  // comes before a mismatch, and the shortest such scale is named.
+  claim if succeeds or fails :mismatch(_) {
+    every level, point in hadamard {
+      if @stands_out_at(level, point) { point.window > usable[usable.size - 1].window }
+    }
+  }
+
+  claim if fails :stands_out(tau) {
+    any level, point in hadamard {
+      identical(tau, point.tau)
+        and point.window <= usable[usable.size - 1].window
+        and @stands_out_at(level, point)
+        and every shorter in 0..level { not @stands_out_at(shorter, hadamard[shorter]) }
+    }
+  }
 
   used = budget.usable(@points(:hadamard), min_differences, shortest, longest)
 
@@ -293,6 +312,11 @@ pub spec fn Analyzer.is_flat(self) -> Bool {
 // Whether that would still be so if `value` came next.
 pub spec fn Analyzer.is_constant_at(self, value: F64) -> Bool {
   @is_flat() and (@run_length() == 0 or @origin == value)
+}
+
+// Whether a second difference stands out at this scale, unless its point counts as no noise.
+pub spec fn Analyzer.stands_out_at(self, level: Int, point: Point) -> Bool {
+  point.deviation > point.resolution and one_stands_out(second_differences(@readings(), level))
 }
 
 // How many differences fit inside these runs. A first difference, of order 1, needs two whole

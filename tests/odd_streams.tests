@@ -81,6 +81,7 @@ test "any floats give a sound budget, or a true reason for none" (steps: List<St
       :too_few_scales => usable.size < 4
       // Readings ten times a second give results that are well within an F64.
       :too_large => false
+      :stands_out(tau) => usable.any(point => point.tau == tau and not point.is_quiet())
       :mismatch(tau) => usable.any(point => point.tau == tau)
     }
 
