@@ -16,6 +16,7 @@ None.
 10. Adding a reading or a time error allocates nothing.
 11. I get exactly the results of the readings that my time errors make.
 12. An analyzer takes one kind of input for its whole life.
+13. I get no budget when a second difference stands out, as README.md defines it.
 
 ## Other rules
 - The worse scales on each side of a best time needn't be its next neighbors.

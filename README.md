@@ -1,7 +1,7 @@
 # stability
 How long is it worth averaging a clock or a sensor? This Stet package takes an endless stream of evenly spaced readings, or a clock's time errors, and computes the Allan deviation at averaging times of 1, 2, 4, 8… readings. It also names the likely noise along that curve, and the best averaging time if there is one. Its noise budget gives the size of each noise, and the drift rate.
 
-An analyzer holds under 7 KB however long it runs, a reading takes about 10 ns, and a budget about 1 ms.
+An analyzer holds under 8 KB however long it runs, a reading takes about 10 ns, and a budget about 1 ms.
 
 ## Using it
 In your project, run `stet add PATH/TO/THIS/FOLDER lab/stability`. Then:
@@ -196,13 +196,17 @@ A point *matches* an expected deviation E when they differ by at most E × (0.1 
 | `:bad_times` | A time is negative or NaN, or the shortest exceeds the longest |
 | `:too_few_scales` | Fewer than four scales can be used. By default, that takes 256 readings |
 | `:too_large` | An estimate or an end of its range is beyond an F64 |
+| `:stands_out(tau)` | A second difference stands out, and this is the shortest such time. Look for a step or an outlier, and mark a gap in its place |
 | `:mismatch(tau)` | A used point doesn't match the four noises, and this is the shortest such time |
+
+A second difference *stands out* when its square is more than 64 times the mean of the squares at its scale, and also more than 2% of their sum. Both include itself and every run. Each scale up to the longest that's used is checked, unless it counts as no noise. That includes those below `shortest`, since the drift rate uses every reading. The curves are still given, with the step or the outlier in them.
 
 **`deviation_at(seconds)`** gives the Allan `deviation` that the five estimates imply, and the `largest` term there. That's the earlier in the table on a tie, and none if all are zero. It fails with `:out_of_range` unless the time is from the shortest scale to the longest, inclusive. It fails with `:mismatch` at every time if the measured Allan curve doesn't match the estimates at each used scale, as when the runs drift at different rates.
 
 ### The method's limits
-- It knows only these five terms. Anything else, such as a cycle, a filter, a step or drift whose rate changes, is refused if it's large. If it's small, it's taken for the nearest noises, and their ranges may miss. When the curve is further from the fit than chance explains, each scale is allowed up to 10% more error, which widens the ranges but doesn't always prevent that.
-- The ranges assume Gaussian noise whose size doesn't change. Outliers make them too narrow. Those of noises that aren't seen, and of the drift rate then, tend to hold more often than 99 in 100.
+- A step or an outlier is refused when it stands out. Small or frequent ones can pass, and are then taken for noise. So can any in a very short stream: nothing stands out among 64 differences or fewer, and a step usually needs more than 128. A coarse sensor that seldom changes may be refused, since each change looks like a step.
+- It knows only these five terms. Anything else, such as a cycle, a filter or drift whose rate changes, is refused if it's large. If it's small, it's taken for the nearest noises, and their ranges may miss. When the curve is further from the fit than chance explains, each scale is allowed up to 10% more error, which widens the ranges but doesn't always prevent that.
+- The ranges assume Gaussian noise whose size doesn't change. Outliers that don't stand out make them too narrow. Those of noises that aren't seen, and of the drift rate then, tend to hold more often than 99 in 100.
 - Telling noises apart takes many scales. Plain white noise is seldom seen in 256 readings, and nearly always in 1,024. Frequent gaps remove the long scales, and can hide a random walk.
 - The drift rate uses every reading, but its range knows only the noise at the used scales. It doesn't allow for a slow cycle that `longest` left out.
 - The table's formulas are for readings that each average their interval. A random walk that steps once a reading also adds white noise of K × interval / √6, which is in N's estimate, though N's range allows for it. Flicker that's sampled rather than averaged can likewise add a little N or Q, and that can be seen.
@@ -227,6 +231,7 @@ These hold of an `Analyzer`'s budget. None of them says that its estimates or ra
 - Its `points` are exactly the well-supported Hadamard points within the given times.
 - It's given only when each of those points matches its four noises, and its estimates and ranges are finite. That's checked on every call. A match is loose, from 10% with many differences to 83% with 30, and a stream that isn't these noises can still match.
 - It fails with `:bad_times` or `:too_few_scales` exactly when the table of reasons says.
+- There's no budget, and no `:mismatch`, when the largest second difference stands out at a scale that's to be checked. With `:stands_out`, it does so at that time, and at no shorter one that has noise. The squares are compared in F64 arithmetic, and their sum is only tested.
 - `deviation_at` fails with `:mismatch` exactly when one of the Allan points that it checks doesn't match. That it checks the right ones is only tested. Otherwise it answers exactly when the time is in range.
 - Its answer is the deviation that the five terms' formulas give, in F64 arithmetic, and the term that's largest there.
 
@@ -246,6 +251,7 @@ These hold for any time errors and gaps.
 - That a noise is named at all, and which one, on simulated noise of each kind. The names are estimates, and can be wrong by chance.
 - That a budget is ever given, and how good its estimates and ranges are. Eight kinds of simulated stream are each right at least 90 times in 100. The fit is also tried on exact curves, and the slope is compared with the textbook formula.
 - That apart from rounding, steady drift changes no noise estimate and moves the drift rate by its own rate, and a jump during a gap changes no budget. That's on generated streams with gaps.
+- That a large step or outlier stands out, wherever it is and in any unit, and that the refusal agrees with the rule in exact integers. That's on generated streams.
 - That scales with no noise give estimates of zero, that each estimate is within its range, and that no noise is negative.
 - When a budget is `:too_large`, which time a `:mismatch` names, and that `deviation_at` checks the right Allan points.
 - That time errors give the same resolutions, noise names, best times and budget as adding their readings by hand. That's on generated logs with gaps and refusals.

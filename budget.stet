@@ -115,10 +115,25 @@ pub fn usable(points: [Point], min_differences: Int, shortest: F64, longest: F64
 }
 
 // `points` are the usable ones, and `allan` is the whole Allan curve. Every run of the trend has to
-// have ended.
-pub fn draw_up(take points: List<Point>, allan: [Point], trend: Trend, interval: F64) -> Budget
-    fails NoBudget {
+// have ended. `standout` is the shortest scale of all where a second difference stands out.
+pub fn draw_up(
+  take points: List<Point>,
+  allan: [Point],
+  standout: Point?,
+  trend: Trend,
+  interval: F64,
+) -> Budget fails NoBudget {
+  spec longest = (old points)[old points.size - 1].window
+
   claim not (fails :bad_times) and not (fails :too_few_scales)
+  claim if succeeds or fails :mismatch(_) {
+    if standout is some(point) { point.window > longest }
+  }
+
+  claim if fails :stands_out(tau) {
+    standout is some(point) and identical(tau, point.tau) and point.window <= longest
+  }
+
   claim if succeeds { identical(result.points, old points) }
   claim if succeeds { result.is_representable() and result.matches_its_points() }
 
@@ -127,6 +142,10 @@ pub fn draw_up(take points: List<Point>, allan: [Point], trend: Trend, interval:
   same_scales = allan.filter(point => points.any(used => used.window == point.window))
   budget = Budget { phase, white, flicker, random_walk, drift, points, allan: same_scales }
   if not Term.all.all(term => budget.estimate(term).is_finite()) { fail :too_large }
+
+  if standout is some(point) and point.window <= budget.points[budget.points.size - 1].window {
+    fail :stands_out(point.tau)
+  }
 
   stray = budget.points.first_where(point => not matches(point, budget.hadamard_at(point.tau)))
   if stray is some(point) { fail :mismatch(point.tau) }

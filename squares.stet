@@ -1,5 +1,11 @@
 // A running sum of squares that stays accurate for any number of terms, of any size.
 
+// A term stands out when its square is more than this many times the mean square, and also more
+// than this much of the sum. The second lets through a rare large term that hardly changes the
+// total.
+const standout_ratio = 64.0
+const standout_percent = 2.0
+
 pub type Squares { pub readonly count: Int = 0, total: Total = Total {} }
 
 type Total {
@@ -11,6 +17,9 @@ type Total {
   // How much rounding has added to the sum (Kahan's method). Without it, a long stream's late terms
   // would be rounded away.
   excess: F64 = 0.0,
+
+  // The largest magnitude of any term, which is never more than the unit.
+  largest: F64 = 0.0,
 }
 
 pub fn Squares.new() -> Squares { Squares {} }
@@ -25,7 +34,10 @@ pub fn Squares.add(edit self, term: F64) {
 }
 
 fn Total.add(edit self, term: F64) {
-  if term.abs() > @unit { @raise_unit_above(term) }
+  if term.abs() > @largest {
+    @largest = term.abs()
+    if @largest > @unit { @raise_unit_above(term) }
+  }
 
   scaled = term / @unit
   square = scaled * scaled - @excess
@@ -54,6 +66,18 @@ pub fn Squares.root_mean(self, divisor: F64) -> F64 {
 
 fn Total.root_over(self, divisor: F64) -> F64 { (@sum / divisor).sqrt() * @unit }
 
+// Whether any term stands out from the rest.
+pub fn Squares.has_standout(self) -> Bool {
+  claim every terms: [F64] {
+    if @holds(terms) { result == one_stands_out(terms) }
+  }
+
+  scaled = @total.largest / @total.unit
+  square = scaled * scaled
+  square * F64(@count) > standout_ratio * @total.sum
+    and square * 100.0 > standout_percent * @total.sum
+}
+
 // Whether this is `earlier` with one more term.
 pub spec fn Squares.is_after(self, earlier: Squares, term: F64) -> Bool {
   @count == earlier.count + 1 and identical(@total, earlier.total.plus(term))
@@ -72,6 +96,7 @@ pub spec fn root_mean_square(terms: [F64], divisor: F64) -> F64 {
 // Whether the largest square is more than 64 times the mean of them all, and more than 2% of their
 // sum.
 pub spec fn one_stands_out(terms: [F64]) -> Bool {
+  if terms.size > Int.max_value() { return false }  // That many can't be added.
   total = total_of(terms)
   scaled = largest_magnitude(terms) / total.unit
   square = scaled * scaled
@@ -88,6 +113,8 @@ spec fn largest_magnitude(terms: [F64]) -> F64 {
 }
 
 spec fn total_of(terms: [F64]) -> Total {
+  claim identical(result.largest, largest_magnitude(terms))
+
   last = terms.last() else return Total {}
   total_of(terms[..terms.size - 1]).plus(last)
 }

@@ -238,12 +238,37 @@ pub fn Analyzer.budget(
     }
   }
 
-  used = budget.usable(@points(:hadamard), min_differences, shortest, longest)
+  points = @points(:hadamard)
+  used = budget.usable(points, min_differences, shortest, longest)
+
+  prove any point in points { identical(point, used[used.size - 1]) }
 
   // The current run counts as far as it has got.
   var whole = copy @trend
   whole.end_run(@run_length())
-  budget.draw_up(used, @points(:allan), whole, @interval)
+  budget.draw_up(used, @points(:allan), @first_standout(points), whole, @interval)
+}
+
+// Returns the first point of the whole Hadamard curve at which a second difference stands out. In
+// one that counts as no noise, that could be a rounding error.
+fn Analyzer.first_standout(self, points: [Point]) -> Point? {
+  claim if result is some(found) {
+    any level, point in points {
+      identical(found, point)
+        and @stands_out_at(level, point)
+        and every shorter in 0..level { not @stands_out_at(shorter, points[shorter]) }
+    }
+  } else {
+    every level, point in points { not @stands_out_at(level, point) }
+  }
+
+  for level, point in points {
+    invariant every shorter in 0..level { not @stands_out_at(shorter, points[shorter]) }
+
+    if not point.is_quiet() and @scales[level].second.has_standout() { return point }
+  }
+
+  none
 }
 
 fn Analyzer.points(self, statistic: Statistic) -> List<Point> {

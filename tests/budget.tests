@@ -124,8 +124,9 @@ test "asking for a budget changes nothing that comes after" {
 fn message(reason: NoBudget) -> Text { "{reason}" }
 
 test message {
-  :bad_times      => "no budget: the times have to be 0 or more, and the shortest can't exceed the longest"
-  :too_few_scales => "no budget: fewer than 4 scales are well supported and within the times"
-  :too_large      => "no budget: a result is too large to represent"
-  :mismatch(0.5)  => "no budget: the four noises don't match the second-difference curve at 0.5 s"
+  :bad_times       => "no budget: the times have to be 0 or more, and the shortest can't exceed the longest"
+  :too_few_scales  => "no budget: fewer than 4 scales are well supported and within the times"
+  :too_large       => "no budget: a result is too large to represent"
+  :stands_out(0.5) => "no budget: a second difference stands out at 0.5 s, so look for a step or an outlier, and mark a gap in its place"
+  :mismatch(0.5)   => "no budget: the four noises don't match the second-difference curve at 0.5 s"
 }

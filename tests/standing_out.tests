@@ -1,24 +1,10 @@
 // A step or an outlier isn't reported as noise.
 import random { Rng }
 import stability { Analyzer }
-import ./streams { analyze, analyze_runs, measure, pulse, white_noise, with_drift }
+import ./streams { analyze, analyze_runs, measure, pulse, sizes, white_noise, with_drift }
 
 fn step(before: Size, after: Size, height: F64) -> List<F64> {
   List.filled(before, 0.0) + List.filled(after, height)
-}
-
-test "a step is refused" { expect analyze(step(500, 500, 1000.0)).budget() fails _ }
-
-test "a clock that's corrected while it's logged is refused" {
-  var time_errors = pulse(0, 10_000)
-  for edit time_error in time_errors[5000..] { time_error += 1e-3 }
-  expect measure(time_errors).budget() fails _
-}
-
-test "one outlier is refused, even below the shortest time" {
-  var readings = white_noise(0, 10_000)
-  readings[5000] += 1000.0
-  expect analyze(readings).budget(shortest: each(0.0, 4.0)) fails _
 }
 
 // The time that's given, if the budget is refused because a second difference stands out.
@@ -33,6 +19,71 @@ fn refused_at(
   }
 
   none
+}
+
+test "a step is refused, with or without drift" {
+  expect refused_at(analyze(with_drift(step(500, 500, 1000.0), each(0.0, 4096.0)))) == 1.0
+  expect refused_at(measure(step(500, 500, 1.0)).frequencies) == 1.0
+}
+
+test "a gap in the step's place gives a budget" {
+  budget = analyze_runs([List.filled(500, 0.0), List.filled(500, 1000.0)]).budget()
+  expect sizes(budget) == [0.0; 5]
+}
+
+test "a clock that's corrected while it's logged is refused" {
+  var time_errors = pulse(0, 10_000)
+  for edit time_error in time_errors[5000..] { time_error += 1e-3 }
+  expect refused_at(measure(time_errors).frequencies) == 1.0
+}
+
+test "one outlier is refused, even below the shortest time" {
+  var readings = white_noise(0, 10_000)
+  readings[5000] += 1000.0
+  expect refused_at(analyze(readings), shortest: each(0.0, 4.0)) == 1.0
+}
+
+test "a square has to be more than 64 times the mean" {
+  // It's 64.5, 64 and 63.5 times.
+  (after, is_refused) = each((67, true), (66, false), (65, false))
+  analyzer = analyze(step(64, after, 1000.0))
+  expect refused_at(analyzer, support: 10) == if is_refused { 1.0 } else { none }
+  expect analyzer.budget() fails :too_few_scales
+}
+
+test "a square has to be more than 2% of the sum" {
+  // It's 4/198, 4/200 and 4/204 of it, since a spike adds 6 and one at either end adds 1.
+  (spikes, ends, is_refused) = each((33, 0.0, true), (33, 1.0, false), (34, 0.0, false))
+  var readings = [ends] + List.filled(9998, 0.0) + [ends]
+  for spike in 0..spikes { readings[128 + 256 * spike] = 1.0 }
+  expect refused_at(analyze(readings), longest: 8.0) == if is_refused { 1.0 } else { none }
+}
+
+test "a gradual step is refused only if its scale is no longer than those that are used" {
+  var readings = white_noise(0, 8192)
+  for at in 4080..8192 { readings[at] += 0.5 * F64(min(at - 4080, 32)) }
+  analyzer = analyze(readings)
+  expect refused_at(analyzer, longest: each(32.0, F64.infinity())) == 32.0
+  expect refused_at(analyzer, longest: 31.0) is none
+  expect refused_at(analyzer, support: 254) == 32.0
+  expect refused_at(analyzer, support: 255) is none
+}
+
+test "a step that rounding could have made counts as no noise" {
+  readings = step(500, 500, F64.epsilon()).map(rise => 1.0 + rise)
+  expect sizes(analyze(readings).budget())[..4] == [0.0; 4]
+}
+
+test "a result that's too large is refused first" {
+  expect refused_at(analyze(step(500, 500, 1e300))) == 1.0
+  expect analyze(step(500, 500, 1e300), 1e-20).budget() fails :too_large
+}
+
+test "an outlier is refused before a mismatch" {
+  var readings = List.filled_by(1000, at => F64(at % 2))
+  expect analyze(readings).budget() fails :mismatch(_)
+  readings[500] = 20.0
+  expect refused_at(analyze(readings)) == 1.0
 }
 
 test "no large step or outlier gets a budget, wherever it is and in any unit" (seed: u32) {
