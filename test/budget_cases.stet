@@ -67,6 +67,12 @@ fn is_within(value: F64, percent: F64, truth: F64) -> Bool {
   value.is_near(truth, truth * percent / 100.0)
 }
 
+// Whether just this term is seen, and its estimate is near the truth.
+fn sees_only(budget: Budget, term: Term, percent: F64, truth: F64) -> Bool {
+  Term.all.filter(other => budget.estimate(other).is_seen()) == [term]
+    and is_within(budget.estimate(term).value, percent, truth)
+}
+
 fn measures_a_gyroscope(seed: Int) -> Bool {
   budget = gyroscope.simulate(seed).budget()
   prediction = budget.deviation_at(10.0)
@@ -142,9 +148,55 @@ fn measures_the_jitter_of_a_pulse(seed: Int) -> Bool {
   var clock = TimeErrorAnalyzer.new(1.0), rng = random.new(seed)
   for second in 0..100_000 { clock.add(2e-9 * F64(second) + 5e-9 * rng.normal()) }
 
-  budget = clock.budget()
-  Term.all.filter(term => budget.estimate(term).is_seen()) == [:phase]
-    and is_within(budget.phase.value, 2.0, 5e-9)
+  sees_only(clock.budget(), :phase, 2.0, 5e-9)
+}
+
+fn stands_out_at_one_second(analyzer: Analyzer, shortest: F64 = 0.0) -> Bool {
+  _ = analyzer.budget(shortest: shortest) catch reason { return reason == :stands_out(1.0) }
+  false
+}
+
+// The pulse, with its clock corrected by 1 ms halfway.
+fn corrected_pulse(seed: Int, has_gap: Bool) -> Analyzer {
+  var clock = TimeErrorAnalyzer.new(1.0), rng = random.new(seed)
+  for second in 0..10_000 {
+    if has_gap and second == 5000 { clock.mark_gap() }
+    correction = if second < 5000 { 0.0 } else { 1e-3 }
+    clock.add(2e-9 * F64(second) + 5e-9 * rng.normal() + correction)
+  }
+
+  clock.frequencies
+}
+
+fn needs_a_gap_at_a_step(seed: Int) -> Bool {
+  stands_out_at_one_second(corrected_pulse(seed, has_gap: false))
+    and sees_only(corrected_pulse(seed, has_gap: true).budget(), :phase, 5.0, 5e-9)
+}
+
+fn noise_with_outlier(seed: Int, height: F64) -> Analyzer {
+  var analyzer = Analyzer.new(1.0), rng = random.new(seed)
+  for second in 0..10_000 {
+    analyzer.add(rng.normal() + if second == 5000 { height } else { 0.0 })
+  }
+
+  analyzer
+}
+
+fn refuses_only_a_large_outlier(seed: Int) -> Bool {
+  spoiled = noise_with_outlier(seed, 1000.0)
+  stands_out_at_one_second(spoiled)
+    and stands_out_at_one_second(spoiled, shortest: 4.0)
+    and sees_only(noise_with_outlier(seed, 12.0).budget(), :white, 5.0, 1.0)
+}
+
+// Unlike the other cases, this has to hold for every stream.
+fn check_that_nothing_stands_out_of_white_noise() {
+  for seed in 0..1000 {
+    analyzer = Sensor { length: 256, n: 1.0 }.simulate(seed)
+    _ = analyzer.budget() catch reason {
+      if reason is :stands_out(_) { panic("seed {seed}: {reason}") }
+    }
+  }
 }
 
 // A refusal that a case doesn't expect fails the whole script.
@@ -164,4 +216,7 @@ fn main() {
   check("a walk alone", sees_only_a_walk_in_a_walk)
   check("a daily cycle", leaves_out_a_daily_cycle)
   check("a receiver's pulse", measures_the_jitter_of_a_pulse)
+  check("a corrected clock", needs_a_gap_at_a_step)
+  check("an outlier", refuses_only_a_large_outlier)
+  check_that_nothing_stands_out_of_white_noise()
 }
