@@ -1,5 +1,8 @@
 // However wild a value is, a deviation's resolution covers what rounding has done to it.
-import ./streams { measure }
+import big { Integer }
+import random { Rng }
+import stability { Point }
+import ./streams { analyze_runs, measure }
 
 // Many instruments log this for a failed measurement.
 const failed = 9.91e37
@@ -13,4 +16,66 @@ test "a wild time error doesn't silently erase its run's noise" {
   )
 
   expect point.deviation.is_near(exact, max(point.resolution, 5e-6))
+}
+
+// Every F64 is a whole number of 53 bits, times a power of two that's no less than 2^-1126.
+const fraction_bits = 1126
+
+fn to_fixed_point(reading: F64) -> Integer {
+  (fraction, exponent) = reading.frexp()
+  digits = Integer.from_float(fraction.ldexp(53)) else panic("a reading is finite")
+  digits.shl(exponent - 53 + fraction_bits)
+}
+
+// The textbook definition, where nothing is rounded until a difference is complete.
+fn exact_deviation(runs: [List<F64>], window: Int, coefficients: [Int]) -> F64 {
+  divisor = Integer.from_int(window).shl(fraction_bits)
+  var root = 0.0, count = 0
+  for run in runs {
+    for start in 0..=run.size - coefficients.size * window by window {
+      var sum = Integer.from_int(0)
+      for at, reading in run[start..start + coefficients.size * window] {
+        sum = sum.add(to_fixed_point(reading).mul_int(coefficients[at / window]))
+      }
+
+      root = root.hypot(sum.divide_to_float(divisor) else panic("a difference is finite"))
+      count += 1
+    }
+  }
+
+  root / F64(count * coefficients.sum(each => each * each)).sqrt()
+}
+
+// Noise or a constant, with wild values of any size. Those may be alone, repeat or cancel, and are
+// often first, since the first reading is subtracted from the rest.
+fn wild_run(edit rng: Rng, noise: F64) -> List<F64> {
+  is_noisy = rng.chance(0.8)
+  var run =
+    List.filled_by(1 + rng.below(40), _ => if is_noisy { noise * rng.normal() } else { noise })
+  for _ in 0..rng.below(3) {
+    wild = (noise * rng.normal()).ldexp(rng.below(70 << rng.below(6))).clamp(-1e300, 1e300)
+    start = if rng.chance(0.5) { 0 } else { rng.below(run.size) }
+    cancels = rng.chance(0.7)
+    for at in start..min(start + (1 << rng.below(4)), run.size) {
+      run[at] = if cancels and at % 2 == 1 { -wild } else { wild }
+    }
+  }
+
+  run
+}
+
+fn expect_near_exact(points: [Point], runs: [List<F64>], coefficients: [Int]) {
+  for point in points {
+    exact = exact_deviation(runs, point.window, coefficients)
+    expect point.deviation.is_near(exact, 3.0 * point.resolution)
+  }
+}
+
+test "no deviation is off by more than a few times its resolution" (seed: u32) {
+  var rng = random.new(seed)
+  noise = F64(1).ldexp(each(-1074 + rng.below(60), rng.below(1980) - 1000))
+  runs = List.filled_by(1 + rng.below(3), _ => wild_run(edit rng, noise))
+  analyzer = analyze_runs(runs)
+  expect_near_exact(analyzer.allan().points, runs, [1, -1])
+  expect_near_exact(analyzer.hadamard().points, runs, [1, -2, 1])
 }
