@@ -12,7 +12,7 @@ pub data Point {
   // Exactly how many differences the deviation was computed from.
   differences: Int,
 
-  // About how much F64 rounding, of the readings and of their averages, can add to the deviation.
+  // About how much F64 rounding, of the readings and of their averages, can move the deviation.
   // One that's no larger might really be 0.
   resolution: F64 = 0.0,
 } where deviation >= 0.0 and differences >= 1 and resolution >= 0.0

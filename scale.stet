@@ -24,7 +24,7 @@ pub type Scale {
   pub readonly second: Squares = Squares.new(),
 
   // The largest magnitude behind any of those differences, which sets the size of rounding errors.
-  // A difference of zero doesn't count, since rounding has added nothing to it.
+  // A difference of zero counts too, since rounding may be what made it zero.
   first_peak: F64 = 0.0,
   second_peak: F64 = 0.0,
 }
@@ -32,7 +32,8 @@ pub type Scale {
 pub fn Scale.new() -> Scale { Scale {} }
 
 // Takes the next average. Every second one completes a pair, whose mean is returned, since that's
-// the next average at twice this scale. `peak` is the largest magnitude since the last gap.
+// the next average at twice this scale. `peak` is the largest magnitude since the last gap, or 0
+// while the run is constant.
 pub fn Scale.add(edit self, average: F64, peak: F64) -> F64? {
   claim @is_after(old self, average)
   claim @first.count == old @first.count + Int(@averages > 1)
@@ -45,13 +46,12 @@ pub fn Scale.add(edit self, average: F64, peak: F64) -> F64? {
   step = average - previous
   if @averages >= 1 {
     @first.add(step)
-    if step != 0.0 and peak > @first_peak { @first_peak = peak }
+    if peak > @first_peak { @first_peak = peak }
   }
 
   if @averages >= 2 {
-    bend = step - @latest_step
-    @second.add(bend)
-    if bend != 0.0 and peak > @second_peak { @second_peak = peak }
+    @second.add(step - @latest_step)
+    if peak > @second_peak { @second_peak = peak }
   }
 
   @latest = average

@@ -71,6 +71,7 @@ pub type Analyzer {
 
   // The largest |reading| + |reading - origin| since the last gap. A reading was rounded in
   // proportion to the first before it got here, and its averages are in proportion to the second.
+  // It's 0 while the run is constant, since then every difference is exact.
   peak: F64 = 0.0,
   scales: [Scale; scale_count],
   trend: Trend = Trend.new(),
@@ -124,7 +125,10 @@ pub fn Analyzer.add(edit self, reading: F64) fails BadReading {
   if @run_length() == 0 { @origin = reading }
 
   var average = reading - @origin
-  @peak = max(@peak, reading.abs() + average.abs())
+  if average != 0.0 {
+    @peak = max(@peak, max(@origin.abs(), reading.abs() + average.abs()))
+  }
+
   @trend.add(average, @run_length())
   spec earlier = @run
   @run = proof_only(earlier + [reading])

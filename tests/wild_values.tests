@@ -1,8 +1,8 @@
 // However wild a value is, a deviation's resolution covers what rounding has done to it.
 import big { Integer }
 import random { Rng }
-import stability { Point }
-import ./streams { analyze_runs, measure }
+import stability { NoBudget, Point }
+import ./streams { analyze_runs, measure, pulse }
 
 // Many instruments log this for a failed measurement.
 const failed = 9.91e37
@@ -78,4 +78,21 @@ test "no deviation is off by more than a few times its resolution" (seed: u32) {
   analyzer = analyze_runs(runs)
   expect_near_exact(analyzer.allan().points, runs, [1, -1])
   expect_near_exact(analyzer.hadamard().points, runs, [1, -2, 1])
+}
+
+test "a good run doesn't hide the loss of another's noise" {
+  var logs: List<List<F64>> = [pulse(0, 10_000), pulse(1, 10_000)]
+  logs[0][1] = failed
+  var clock = measure(logs[0])
+  clock.mark_gap()
+  for time_error in logs[1] { clock.add(time_error) }
+
+  runs = logs.map(log => List.filled_by(log.size - 1, at => log[at + 1] - log[at]))
+  exact = exact_deviation(runs, 2, [1, -1])
+  expect exact.is_near(4.3e-9, 1e-10)
+  point = clock.allan().points[1]
+  expect point.deviation.is_near(exact, point.resolution)
+
+  reason = NoBudget.stands_out(1.0)
+  expect clock.budget(shortest: 2.0) fails reason
 }
