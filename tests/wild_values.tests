@@ -96,3 +96,22 @@ test "a good run doesn't hide the loss of another's noise" {
   reason = NoBudget.stands_out(1.0)
   expect clock.budget(shortest: 2.0) fails reason
 }
+
+// Returns 2^level whole numbers whose mean comes out as `mean`, if each pair's is rounded to a
+// whole number. As many pairs as can be are ties, and their true means all lie in this direction.
+fn rounded_one_way(mean: Int, level: Int, direction: Int) -> List<Int> {
+  if level == 0 { return [mean] }
+  halves = if mean % 2 == 0 { [mean, mean + direction] } else { [mean - 1, mean + 1] }
+  halves.flat_map(half => rounded_one_way(half, level - 1, direction))
+}
+
+test "the resolution covers rounding that builds up from scale to scale" {
+  // Once the first reading is subtracted, the F64s near the rest are one unit apart.
+  (first, unit) = each((-F64(1 << 52), 1.0), (0.0, 5e-324))
+  level = each(0..=12)
+  wholes = [1, -1, 1].flat_map(direction => rounded_one_way(100, level, direction))
+  runs = [[first] + wholes[1..].map(whole => F64(whole) * unit)]
+  analyzer = analyze_runs(runs)
+  expect_near_exact(analyzer.allan().points[level..], runs, [1, -1])
+  expect_near_exact(analyzer.hadamard().points[level..], runs, [1, -2, 1])
+}
