@@ -26,7 +26,7 @@ None.
 - One or two doublings whose slope is between a lower one before and a higher one after are `mixed`. So a flicker floor in a valley has to last three doublings to be named. Several such bends in a row make one longer `mixed` stretch.
 - A change of noise is `unclear` while the slope is within 4.5 / sqrt(differences) of the last noise that was named. Before the first point, the noise is presumed to be white.
 - If scales tie for lowest, the shortest is the best.
-- A deviation no larger than its point's `resolution` is reported as computed, but counts as no noise. The resolution is 2^-52 times the largest |reading| + |reading - its run's first reading| among each run's readings up to its last difference at that scale, and at least 2^-1074. A run that's constant that far is left out.
+- A deviation no larger than its point's `resolution` is reported as computed, but counts as no noise. The resolution is 2^-52 times the largest |reading| + |reading - its run's first reading| among each run's readings up to its last difference at that scale, and at least 2^-1074. A run that's constant that far is left out. In the rare run whose averages' rounding builds up to more than that, it's raised to match.
 - A budget's longest time may be infinite, which sets no limit. An infinite shortest time leaves too few scales.
 - A budget is too large even if it's only the range of an unseen term that overflows.
 - A budget's result that's too small to represent rounds to zero, and the points are matched against that. So a noise that's lost this way gives a mismatch.

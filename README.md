@@ -1,7 +1,7 @@
 # stability
 How long is it worth averaging a clock or a sensor? This Stet package takes an endless stream of evenly spaced readings, or a clock's time errors, and computes the Allan deviation at averaging times of 1, 2, 4, 8… readings. It also names the likely noise along that curve, and the best averaging time if there is one. Its noise budget gives the size of each noise, and the drift rate.
 
-An analyzer holds under 8 KB however long it runs, a reading takes about 10 ns, and a budget about 1 ms.
+An analyzer holds about 8 KB however long it runs, a reading takes about 10 ns, and a budget about 1 ms.
 
 ## Using it
 In your project, run `stet add PATH/TO/THIS/FOLDER lab/stability`. Then:
@@ -95,7 +95,7 @@ A point's `resolution` covers the readings' rounding, but not that of the time e
 ## Reading a curve
 **`points`** has each scale's `window` in readings, `tau` in seconds, `deviation` in the readings' unit, and count of `differences`. Averages don't overlap. A point's `error()` is a rough error bar, which is deviation / √differences plus its `resolution`.
 
-The resolution is about how much F64 rounding can add or erase, in the readings themselves and in their averages. It's 2 to 7 parts in 1e16 of the largest reading that the point used, leaving out runs that are constant. A deviation that's no larger is reported, but counts as no noise. If yours may be that small, give each reading as its difference from a nominal value. One wild value, such as the 9.91e37 that many instruments log for a failed measurement, can raise the resolution far above your noise, so mark a gap in its place.
+The resolution is about how much F64 rounding can add or erase, in the readings themselves and in their averages. It's usually 2 to 7 parts in 1e16 of the largest reading that the point used, leaving out runs that are constant. A deviation that's no larger is reported, but counts as no noise. If yours may be that small, give each reading as its difference from a nominal value. One wild value, such as the 9.91e37 that many instruments log for a failed measurement, can raise the resolution far above your noise, so mark a gap in its place.
 
 A scale is *well supported* once it has 30 differences, and no conclusion is drawn from the others. To choose another number, write `allan(min_differences: 100)`.
 
@@ -245,7 +245,7 @@ These hold for any time errors and gaps.
 ## What's only tested
 - The sum of squares and its root, and how little rounding changes a deviation. The sum is compared with exact integers. The deviations are compared with NIST's published ones for the NBS test data, and with the textbook definition on generated streams with gaps. Other tests use extreme units, large offsets and 67 million readings.
 - That steady drift doesn't change the Hadamard curve, on generated streams with gaps and offsets. Where nothing is rounded, the deviations are the same to the last bit. Otherwise they agree to within their resolutions, unless the noise is so small that it's rounded out of the readings altogether.
-- The `resolution`, which is an estimate and not a proved bound. On generated runs with wild values of any size, each deviation is within three resolutions of the exact one. Noiseless ramps, with offsets and rates across the range of F64, stay within it on the Hadamard curve. With subnormal readings, under 2.2e-308, a scale that has few differences can be off by about twice as much. It doesn't cover rounding in your own arithmetic on larger numbers, or an instrument's.
+- The `resolution`, which is an estimate and not a proved bound. On generated runs with wild values of any size, and on readings that are built to round the same way at every scale, each deviation is within three resolutions of the exact one. Noiseless ramps, with offsets and rates across the range of F64, stay within it on the Hadamard curve. With subnormal readings, under 2.2e-308, a scale that has few differences can be off by about twice as much. It doesn't cover rounding in your own arithmetic on larger numbers, or an instrument's.
 - That the value of a constant run changes no resolution, noise name or best time.
 - That the default support is 30 differences, and that the shortest scale wins a tie for best.
 - That a noise is named at all, and which one, on simulated noise of each kind. The names are estimates, and can be wrong by chance.

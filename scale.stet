@@ -19,6 +19,10 @@ pub type Scale {
   // The latest average minus the one before it.
   latest_step: F64 = 0.0,
 
+  // What rounding at the shorter scales has taken from the latest average. It's divided by epsilon,
+  // so that it compares with a peak and doesn't vanish when the readings are subnormal.
+  latest_loss: F64 = 0.0,
+
   // The differences between neighboring averages, and the differences between those.
   pub readonly first: Squares = Squares.new(),
   pub readonly second: Squares = Squares.new(),
@@ -60,11 +64,25 @@ pub fn Scale.add(edit self, average: F64, peak: F64) -> F64? {
   if @averages % 2 == 0 { (previous + average) / 2.0 } else { none }
 }
 
+// Takes the loss of the average that's about to be added. Returns the loss of the mean that it
+// completes, or 0 if there's none.
+pub fn Scale.carry_loss(edit self, average: F64, loss: F64) -> F64 {
+  previous_loss = replace(edit @latest_loss, loss)
+  if @averages % 2 == 0 { return 0.0 }
+
+  // This is Knuth's two-sum, on twice the mean, since halving a subnormal number rounds too.
+  sum = (@latest + average) / 2.0 * 2.0
+  added = sum - @latest
+  shortfall = (@latest - (sum - added)) + (average - added)
+  (previous_loss + loss + shortfall / F64.epsilon()) / 2.0
+}
+
 // Forgets the recent averages, so that no later difference can use them.
 pub fn Scale.restart(edit self) {
   @averages = 0
   @latest = 0.0
   @latest_step = 0.0
+  @latest_loss = 0.0
 }
 
 pub fn Scale.resolution(self, statistic: Statistic) -> F64 {

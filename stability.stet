@@ -41,6 +41,10 @@ pub const default_min_differences = 30
 // Scale k averages 2^k readings, so these cover as many readings as an Int can count.
 const scale_count = 63
 
+// Rounding is followed from this scale on. The shorter ones can lose at most one resolution between
+// them, and following those too made adding a reading a fifth slower.
+const first_level_with_loss = 2
+
 // Beyond these, a difference between readings or an averaging time could overflow an F64.
 pub const max_reading = 1e300
 pub const max_interval = 1e280
@@ -71,7 +75,8 @@ pub type Analyzer {
 
   // The largest |reading| + |reading - origin| since the last gap. A reading was rounded in
   // proportion to the first before it got here, and its averages are in proportion to the second.
-  // It's 0 while the run is constant, since then every difference is exact.
+  // It's 0 while the run is constant, since then every difference is exact. It's raised to any
+  // average's loss that's larger, which is rare, since rounding errors mostly cancel.
   peak: F64 = 0.0,
   scales: [Scale; scale_count],
   trend: Trend = Trend.new(),
@@ -124,7 +129,7 @@ pub fn Analyzer.add(edit self, reading: F64) fails BadReading {
 
   if @run_length() == 0 { @origin = reading }
 
-  var average = reading - @origin
+  var average = reading - @origin, loss = 0.0
   if average != 0.0 {
     @peak = max(@peak, max(@origin.abs(), reading.abs() + average.abs()))
   }
@@ -138,6 +143,11 @@ pub fn Analyzer.add(edit self, reading: F64) fails BadReading {
     invariant every at in 0..level { @scales[at].follows(at, @past_runs, @run) }
     invariant identical(averages(@run, level), averages(earlier, level) + [average])
     invariant if stays_constant { average == 0.0 and @is_flat() }
+
+    if level >= first_level_with_loss {
+      loss = @scales[level].carry_loss(average, loss)
+      if loss.abs() > @peak { @peak = loss.abs() }
+    }
 
     spec before = @scales[level]
     mean = @scales[level].add(average, @peak)
