@@ -72,3 +72,25 @@ test "a constant stream is quiet for as long as it's well supported" {
     Stretch { from_tau: 4.0, to_tau: 64.0, noise: :unclear },
   ]
 }
+
+// White noise, and a drift whose rate grows steadily.
+fn aging(seed: Int, count: Size, factor: F64) -> List<F64> {
+  noise = white_noise(seed, count)
+  List.filled_by(count, at => noise[at] + factor * F64(at * at))
+}
+
+test "an aging oscillator has white noise, a bend and then drift" {
+  expect analyze(aging(1, 100_000, 1e-5)).hadamard().stretches == [
+    Stretch { from_tau: 1.0, to_tau: 64.0, noise: :white },
+    Stretch { from_tau: 64.0, to_tau: 128.0, noise: :mixed },
+    Stretch { from_tau: 128.0, to_tau: 2048.0, noise: :drift },
+    Stretch { from_tau: 2048.0, to_tau: 32768.0, noise: :unclear },
+  ]
+}
+
+test "readings that grow as a square are drift on the Hadamard curve" {
+  expect analyze(List.filled_by(1000, at => F64(at * at))).hadamard().stretches == [
+    Stretch { from_tau: 1.0, to_tau: 16.0, noise: :drift },
+    Stretch { from_tau: 16.0, to_tau: 256.0, noise: :unclear },
+  ]
+}
