@@ -77,3 +77,15 @@ test "a doubling is judged by its longer scale's differences" {
   points[1].differences = 126
   expect noise_by_doubling(points, 30) == [:unclear]
 }
+
+test "a valley between two sources has no flicker or walk, however steep its sides are" {
+  (fall, rise) = (-F64(each(2..=12)) / 4.0, F64(each(4..=16)) / 4.0)
+  crossing = 5.0 + F64(each(0..8)) / 8.0
+  heights = List.filled_by(12, level => {
+    past = F64(level) - crossing
+    (fall * past).exp2().hypot((rise * past).exp2()).log2()
+  })
+
+  named = noises(List.filled_by(11, at => heights[at + 1] - heights[at]))
+  expect not named.has(:flicker) and not named.has(:random_walk)
+}

@@ -94,3 +94,10 @@ test "readings that grow as a square are drift on the Hadamard curve" {
     Stretch { from_tau: 16.0, to_tau: 256.0, noise: :unclear },
   ]
 }
+
+test "however fast an oscillator ages, it has drift, and no flicker or walk" {
+  // This moves the valley across three doublings.
+  step = each(0..30)
+  named = named_noises(analyze(aging(step, length, 1e-3 * (F64(step) / 4.0).exp2())).hadamard())
+  expect named.filter(noise => noise != :white) == [:drift]
+}
