@@ -22,8 +22,8 @@ None.
 
 ## Other rules
 - The worse scales on each side of a best time needn't be its next neighbors.
-- Each doubling gets the noise whose slope is nearest. A slope beyond ±1.5 is `unclear`.
-- One or two doublings whose slope is between a lower one before and a higher one after are `mixed`. So a flicker floor in a valley has to last three doublings to be named. Several such bends in a row make one longer `mixed` stretch.
+- Each doubling gets the noise whose slope is nearest. A slope below -1.5 is too steep, and is `unclear`. So is one above +1.5 on the Allan curve, or above +2.5 on the second-difference curve.
+- One or two doublings whose slope is between a lower one before and a higher one after are `mixed`. So a flicker floor in a valley has to last three doublings to be named. Several such bends in a row make one longer `mixed` stretch. A doubling that's `unclear` only for being too steep counts as the lower or the higher side.
 - A change of noise is `unclear` while the slope is within 4.5 / sqrt(differences) of the last noise that was named. Before the first point, the noise is presumed to be white.
 - If scales tie for lowest, the shortest is the best.
 - A deviation no larger than its point's `resolution` is reported as computed, but counts as no noise. The resolution is 2^-52 times the largest |reading| + |reading - its run's first reading| among each run's readings up to its last difference at that scale, and at least 2^-1074. A run that's constant that far is left out. In the rare run whose averages' rounding builds up to more than that, it's raised to match.

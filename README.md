@@ -116,8 +116,8 @@ A scale is *well supported* once it has 30 differences, and no conclusion is dra
 | `:white` | -½ | Independent errors, which averaging reduces |
 | `:flicker` | 0 | A floor, also called bias instability |
 | `:random_walk` | +½ | The value wanders |
-| `:drift` | +1 | The value moves steadily. On the Hadamard curve, it's drift whose rate changes |
-| `:mixed` | | A short bend, where one noise gives way to another |
+| `:drift` | +1 | The value moves steadily. On the Hadamard curve, it's drift whose rate changes, and takes in slopes up to +2.5 |
+| `:mixed` | | A short bend, where one noise gives way to another. Either side may be too steep to name |
 | `:quiet` | | No more variation than rounding could cause |
 | `:unclear` | | Too few differences to tell, or a slope that fits none of these |
 

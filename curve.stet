@@ -3,6 +3,7 @@ import unicode
 import ./best { Best, find_best }
 import ./noise { Stretch, find_stretches }
 import ./point { Point }
+import ./scale { Statistic }
 
 pub data Curve {
   // Each scale that has at least one difference, shortest first.
@@ -13,8 +14,8 @@ pub data Curve {
   best: Best,
 }
 
-pub fn interpret(take points: List<Point>, min_differences: Int) -> Curve {
-  stretches = find_stretches(points, min_differences)
+pub fn interpret(take points: List<Point>, statistic: Statistic, min_differences: Int) -> Curve {
+  stretches = find_stretches(points, statistic, min_differences)
   best = find_best(points, min_differences)
   Curve { points, stretches, best }
 }

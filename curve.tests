@@ -17,7 +17,7 @@ test "a curve prints as a table" {
     Point { window: 4, tau: 2.0, deviation: 0.04, differences: 99 },
   ]
 
-  expect "{interpret(points, 30)}" == """
+  expect "{interpret(points, :allan, 30)}" == """
     tau (s)  deviation  differences  up to the next row
         0.5   3.000e-2          399  white noise
           1   2.000e-2          199  drift
@@ -27,7 +27,7 @@ test "a curve prints as a table" {
 }
 
 test "an empty curve says why it has no best time" {
-  expect "{interpret([], 30)}" == """
+  expect "{interpret([], :allan, 30)}" == """
     tau (s)  deviation  differences  up to the next row
     No best averaging time: too few scales are well supported.
     """

@@ -1,5 +1,6 @@
 // Names the likely noise along a curve, from its slope on a log-log plot.
 import ./point { Point }
+import ./scale { Statistic }
 
 pub table Noise | slope: F64? | description: Str {
   // White phase noise, flicker phase noise and quantization, which all have about the same slope.
@@ -16,6 +17,29 @@ pub table Noise | slope: F64? | description: Str {
 // A range of averaging times, in seconds, that has one likely noise.
 pub data Stretch { from_tau: F64, to_tau: F64, noise: Noise }
 
+// How one doubling looks by itself. One that's too steep for any noise can still be a bend's side.
+type Shape = like(Noise) | steep_fall | steep_rise
+
+fn Shape.noise(self) -> Noise {
+  if self is :like(noise) { noise } else { :unclear }
+}
+
+fn Shape.slope(self) -> F64? {
+  match self {
+    :like(noise) => noise.slope
+    :steep_fall => -F64.infinity()
+    :steep_rise => F64.infinity()
+  }
+}
+
+// No noise is steeper than these. A periodic signal can be, where its cycles average out.
+const steepest_fall = -1.5
+
+table steepest_rise(statistic: Statistic) -> F64 {
+  :allan    => 1.5
+  :hadamard => 2.5  // Drift whose rate changes steadily has a slope of 2 here.
+}
+
 // Readings are presumed to be white noise until the curve shows otherwise.
 const presumed_noise = Noise.white
 
@@ -28,13 +52,17 @@ const longest_bend = 2
 const slope_margin = 3.0 * 1.5
 
 // Splits a curve into stretches, which run without a break from its first point to its last.
-pub fn find_stretches(points: [Point], min_differences: Int) -> List<Stretch> {
+pub fn find_stretches(
+  points: [Point],
+  statistic: Statistic,
+  min_differences: Int,
+) -> List<Stretch> {
   claim covers(result, points)
   claim has_evidence(result, points, min_differences)
 
   var stretches = List<Stretch>()
   spec var start = 0  // The point where the last stretch begins.
-  for at, noise in noise_by_doubling(points, min_differences) {
+  for at, noise in noise_by_doubling(points, statistic, min_differences) {
     invariant at == 0 or covers(stretches, points[..at + 1])
     invariant if stretches.last() is some(open) {
       rests_on(open, points, start, at, min_differences)
@@ -53,20 +81,21 @@ pub fn find_stretches(points: [Point], min_differences: Int) -> List<Stretch> {
 }
 
 // Returns the likely noise between each point and the next.
-fn noise_by_doubling(points: [Point], min_differences: Int) -> List<Noise> {
+fn noise_by_doubling(points: [Point], statistic: Statistic, min_differences: Int) -> List<Noise> {
   claim result.size == max(points.size - 1, 0)
   claim every at, noise in result {
     may_be_called(noise, points[at], points[at + 1], min_differences)
   }
 
   if points.is_empty() { return [] }
-  apparent = List.filled_by(points.size - 1, at => {
-    apparent_noise(points[at], points[at + 1], min_differences)
+  shapes = List.filled_by(points.size - 1, at => {
+    shape_between(points[at], points[at + 1], statistic, min_differences)
   })
 
   var likely = List<Noise>(), established = presumed_noise
-  for at, noise in apparent {
-    if is_in_bend(apparent, at) {
+  for at, shape in shapes {
+    noise = shape.noise()
+    if is_in_bend(shapes, at) {
       likely.push(:mixed)
     } else if noise.slope is none or noise == established {
       likely.push(noise)
@@ -81,14 +110,22 @@ fn noise_by_doubling(points: [Point], min_differences: Int) -> List<Noise> {
   likely
 }
 
-// Goes by one doubling alone.
-fn apparent_noise(shorter: Point, longer: Point, min_differences: Int) -> Noise {
-  claim may_be_called(result, shorter, longer, min_differences)
+fn shape_between(
+  shorter: Point,
+  longer: Point,
+  statistic: Statistic,
+  min_differences: Int,
+) -> Shape {
+  claim may_be_called(result.noise(), shorter, longer, min_differences)
 
-  if longer.differences < min_differences { return :unclear }
-  if shorter.is_quiet() and longer.is_quiet() { return :quiet }
-  if shorter.is_quiet() or longer.is_quiet() { return :unclear }
-  nearest_noise(slope_between(shorter, longer))
+  if longer.differences < min_differences { return :like(:unclear) }
+  if shorter.is_quiet() and longer.is_quiet() { return :like(:quiet) }
+  if shorter.is_quiet() or longer.is_quiet() { return :like(:unclear) }
+
+  slope = slope_between(shorter, longer)
+  if slope < steepest_fall { return :steep_fall }
+  if slope > steepest_rise(statistic) { return :steep_rise }
+  :like(nearest_noise(slope))
 }
 
 fn slope_between(shorter: Point, longer: Point) -> F64 {
@@ -98,8 +135,6 @@ fn slope_between(shorter: Point, longer: Point) -> F64 {
 fn nearest_noise(slope: F64) -> Noise {
   claim result != :quiet
 
-  // None of these noises is so steep. A periodic signal can be, where its cycles average out.
-  if slope.abs() > 1.5 { return :unclear }
   Noise.all.min_by(noise => ((noise.slope else F64.infinity()) - slope).abs()) else never
 }
 
@@ -111,18 +146,18 @@ fn could_be(noise: Noise, shorter: Point, longer: Point) -> Bool {
 
 // Whether a doubling is in a brief run of one noise, with a lower slope before and a higher one
 // after.
-fn is_in_bend(noises: [Noise], at: Int) -> Bool {
-  noise = noises[at]
-  start = (noises[..at].find_last_where(other => other != noise) else -1) + 1
-  end = at + (noises[at..].find_where(other => other != noise) else return false)
-  before = if start == 0 { presumed_noise } else { noises[start - 1] }
+fn is_in_bend(shapes: [Shape], at: Int) -> Bool {
+  shape = shapes[at]
+  start = (shapes[..at].find_last_where(other => other != shape) else -1) + 1
+  end = at + (shapes[at..].find_where(other => other != shape) else return false)
+  before = if start == 0 { Shape.like(presumed_noise) } else { shapes[start - 1] }
   end - start <= longest_bend
-    and has_lower_slope(before, noise)
-    and has_lower_slope(noise, noises[end])
+    and has_lower_slope(before, shape)
+    and has_lower_slope(shape, shapes[end])
 }
 
-fn has_lower_slope(noise: Noise, than: Noise) -> Bool {
-  noise.slope is some(low) and than.slope is some(high) and low < high
+fn has_lower_slope(shape: Shape, than: Shape) -> Bool {
+  shape.slope() is some(low) and than.slope() is some(high) and low < high
 }
 
 // Whether the stretches run without a break from the first point to the last.

@@ -6,8 +6,8 @@ fn curve_with(slopes: [F64], differences: Int) -> List<Point> {
   })
 }
 
-fn noises(slopes: [F64], differences: Int = 1_000_000) -> List<Noise> {
-  noise_by_doubling(curve_with(slopes, differences), 30)
+fn noises(slopes: [F64], differences: Int = 1_000_000, on: Statistic = :allan) -> List<Noise> {
+  noise_by_doubling(curve_with(slopes, differences), on, 30)
 }
 
 test "a slope gets the nearest noise" {
@@ -16,13 +16,13 @@ test "a slope gets the nearest noise" {
 }
 
 test "neighboring doublings with the same noise make one stretch" {
-  expect find_stretches(curve_with([-0.5, -0.4, 0.9], 1000), 30) == [
+  expect find_stretches(curve_with([-0.5, -0.4, 0.9], 1000), :allan, 30) == [
     Stretch { from_tau: 1.0, to_tau: 4.0, noise: :white },
     Stretch { from_tau: 4.0, to_tau: 8.0, noise: :drift },
   ]
 
-  expect find_stretches(curve_with([], 1000), 30).is_empty()
-  expect find_stretches([], 30).is_empty()
+  expect find_stretches(curve_with([], 1000), :allan, 30).is_empty()
+  expect find_stretches([], :allan, 30).is_empty()
 }
 
 test "a brief flat bottom is a bend, and a long one is flicker" {
@@ -51,7 +51,7 @@ test "a slope that starts or ends in rounding errors names no noise" {
   var points = curve_with([each(-1.0, -0.5, 0.0, 0.5, 1.0)], 1_000_000)
   edit quiet = points[each(0, 1)]
   quiet.resolution = quiet.deviation
-  expect noise_by_doubling(points, 30) == [:unclear]
+  expect noise_by_doubling(points, :allan, 30) == [:unclear]
 }
 
 test "the names change halfway between the noises' slopes, and end at ±1.5" {
@@ -65,17 +65,46 @@ test "a bend needs a lower slope before it and a higher one after it" {
   expect noises([-1.0, -0.5, 0.0]) == [:phase, :mixed, :flicker]
   expect noises([0.5, 0.0, 0.5]) == [:random_walk, :flicker, :random_walk]
   expect noises([-0.5, 0.0, -0.5]) == [:white, :flicker, :white]
-  expect noises([-0.5, 0.0, 2.0]) == [:white, :flicker, :unclear]
-  expect noises([-2.0, 0.0, 0.5]) == [:unclear, :flicker, :random_walk]
+}
+
+test "on the Hadamard curve alone, drift takes in slopes up to 2.5" {
+  expect noises([2.51, 2.49, 1.51, -1.49, -1.51], on: :hadamard)
+    == [:unclear, :drift, :drift, :phase, :unclear]
+  expect noises([-0.5, 0.0, 2.0], on: :hadamard) == [:white, :mixed, :drift]
+  expect noises([-0.5, 0.0, 2.0], on: :allan) == [:white, :mixed, :unclear]
+}
+
+test "a doubling that's too steep is unclear, but is the side of a bend" {
+  curve = each(Statistic.all)
+  expect noises([-0.5, 0.0, 3.0], on: curve) == [:white, :mixed, :unclear]
+  expect noises([-2.0, 0.0, 0.5], on: curve) == [:unclear, :mixed, :random_walk]
+  expect noises([-2.0, -1.0, 1.0, 3.0, 4.0], on: curve)
+    == [:unclear, :mixed, :mixed, :unclear, :unclear]
+  expect noises([-0.5, 0.0, 0.0, 0.0, 2.0], on: curve)[1..4] == [:flicker, :flicker, :flicker]
+
+  // These are steep in the wrong direction.
+  expect noises([-0.5, 0.0, -2.0], on: curve) == [:white, :flicker, :unclear]
+  expect noises([3.0, 0.0, 0.5], on: curve) == [:unclear, :flicker, :random_walk]
+}
+
+test "a steep doubling that's also unclear for another reason isn't the side of a bend" {
+  curve = each(Statistic.all)
+  var rising = curve_with([-0.5, 0.0, 3.0], 1_000_000)
+  rising[3].differences = 29
+  expect noise_by_doubling(rising, curve, 30) == [:white, :flicker, :unclear]
+
+  var falling = curve_with([-2.0, 0.0, 0.5], 1_000_000)
+  falling[0].resolution = falling[0].deviation
+  expect noise_by_doubling(falling, curve, 30) == [:unclear, :flicker, :random_walk]
 }
 
 test "a doubling is judged by its longer scale's differences" {
   var points = curve_with([-0.1], 200)
   points[1].differences = 127  // Here 4.5 / sqrt(differences) falls below the change of 0.4.
-  expect noise_by_doubling(points, 30) == [:flicker]
-  expect noise_by_doubling(points, 128) == [:unclear]
+  expect noise_by_doubling(points, :allan, 30) == [:flicker]
+  expect noise_by_doubling(points, :allan, 128) == [:unclear]
   points[1].differences = 126
-  expect noise_by_doubling(points, 30) == [:unclear]
+  expect noise_by_doubling(points, :allan, 30) == [:unclear]
 }
 
 test "a valley between two sources has no flicker or walk, however steep its sides are" {
@@ -86,6 +115,6 @@ test "a valley between two sources has no flicker or walk, however steep its sid
     (fall * past).exp2().hypot((rise * past).exp2()).log2()
   })
 
-  named = noises(List.filled_by(11, at => heights[at + 1] - heights[at]))
+  named = noises(List.filled_by(11, at => heights[at + 1] - heights[at]), on: each(Statistic.all))
   expect not named.has(:flicker) and not named.has(:random_walk)
 }

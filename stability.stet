@@ -195,7 +195,7 @@ pub fn Analyzer.allan(self, min_differences: Size = default_min_differences) -> 
   claim noise.covers(result.stretches, result.points)
   claim noise.has_evidence(result.stretches, result.points, min_differences)
 
-  curve.interpret(@points(:allan), min_differences)
+  curve.interpret(@points(:allan), :allan, min_differences)
 }
 
 // Returns the Hadamard deviation so far. It uses second differences, so it ignores steady drift.
@@ -214,7 +214,7 @@ pub fn Analyzer.hadamard(self, min_differences: Size = default_min_differences) 
   claim noise.covers(result.stretches, result.points)
   claim noise.has_evidence(result.stretches, result.points, min_differences)
 
-  curve.interpret(@points(:hadamard), min_differences)
+  curve.interpret(@points(:hadamard), :hadamard, min_differences)
 }
 
 // Returns how much of each noise there is so far, and the drift rate. The noises are fitted to the

@@ -80,7 +80,7 @@ fn aging(seed: Int, count: Size, factor: F64) -> List<F64> {
 }
 
 test "an aging oscillator has white noise, a bend and then drift" {
-  expect analyze(aging(1, 100_000, 1e-5)).hadamard().stretches == [
+  expect analyze(aging(each(0..4), 100_000, 1e-5)).hadamard().stretches == [
     Stretch { from_tau: 1.0, to_tau: 64.0, noise: :white },
     Stretch { from_tau: 64.0, to_tau: 128.0, noise: :mixed },
     Stretch { from_tau: 128.0, to_tau: 2048.0, noise: :drift },
