@@ -205,7 +205,8 @@ A second difference *stands out* when its square is more than 64 times the mean 
 
 ### The method's limits
 - A step or an outlier is refused when it stands out. Small or frequent ones can pass, and are then taken for noise. So can any in a very short stream: nothing stands out among 64 differences or fewer, and a step usually needs more than 128. A coarse sensor that seldom changes may be refused, since each change looks like a step.
-- It knows only these five terms. Anything else, such as a cycle, a filter or drift whose rate changes, is refused if it's large. If it's small, it's taken for the nearest noises, and their ranges may miss. When the curve is further from the fit than chance explains, each scale is allowed up to 10% more error, which widens the ranges but doesn't always prevent that.
+- It knows only these five terms. Anything else is a `:mismatch` only if its curve is unlike theirs, so **even a large cycle, filter or drift whose rate changes can get a budget.** It's then taken for the nearest noises, and their ranges may miss. When the curve is further from the fit than chance explains, each scale is allowed up to 10% more error, which widens the ranges but doesn't always prevent that.
+- For example, 50 Hz hum that's read 150 times a second looks just like phase noise at doubling times, so Q is seen. If its amplitude is 1000, `deviation_at(0.02)` gives 274, though the hum averages to 0 over that time.
 - The ranges assume Gaussian noise whose size doesn't change. Outliers that don't stand out make them too narrow. Those of noises that aren't seen, and of the drift rate then, tend to hold more often than 99 in 100.
 - Telling noises apart takes many scales. Plain white noise is seldom seen in 256 readings, and nearly always in 1,024. Frequent gaps remove the long scales, and can hide a random walk.
 - The drift rate uses every reading, but its range knows only the noise at the used scales. It doesn't allow for a slow cycle that `longest` left out.

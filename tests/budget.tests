@@ -1,3 +1,4 @@
+import math { pi }
 import stability { Analyzer, NoBudget, Prediction }
 import ./streams { analyze, analyze_runs, seen_terms, sizes, white_noise, with_drift }
 
@@ -111,6 +112,17 @@ test "a sensor's own filter is a mismatch, until the shortest time leaves it out
   // The Allan curve only has to match at the scales that were used.
   expect analyzer.budget(shortest: 64.0).deviation_at(100.0).deviation.is_near(0.1, 0.01)
   expect analyzer.budget(shortest: 64.0).deviation_at(63.0) fails :out_of_range
+}
+
+test "a large cycle of three readings is taken for phase noise, as README.md warns" {
+  cycle = analyze(List.filled_by(999, at => 1000.0 * F64(at % 3 - 1))).budget()
+  expect seen_terms(cycle) == [:phase] and cycle.phase.value.is_near(547.0, 0.5)
+  expect cycle.deviation_at(3.0).deviation.is_near(316.0, 0.5)
+
+  readings = List.filled_by(10_000, at => 1000.0 * (2.0 * pi * 50.0 * F64(at) / 150.0).sin())
+  hum = analyze(readings, 1.0 / 150.0).budget()
+  expect seen_terms(hum) == [:phase]
+  expect hum.deviation_at(0.02).deviation.is_near(274.0, 0.5)
 }
 
 test "asking for a budget changes nothing that comes after" {
