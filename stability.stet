@@ -141,6 +141,8 @@ pub fn Analyzer.add(edit self, reading: F64) fails BadReading {
     // The shorter scales have taken in the reading, and the rest haven't yet.
     invariant every at in level..scale_count { @scales[at].follows(at, @past_runs, earlier) }
     invariant every at in 0..level { @scales[at].follows(at, @past_runs, @run) }
+
+    // `average` is the one that the reading has completed at this scale.
     invariant identical(averages(@run, level), averages(earlier, level) + [average])
     invariant if stays_constant { average == 0.0 and @is_flat() }
 
@@ -254,7 +256,6 @@ pub fn Analyzer.budget(
 
   points = @points(:hadamard)
   used = budget.usable(points, min_differences, shortest, longest)
-
   prove any point in points { identical(point, used[used.size - 1]) }
 
   // The current run counts as far as it has got.
