@@ -1,4 +1,5 @@
 # Reviews
+Bugs 1 to 3 below have since been fixed, and an outlier is now refused. For bug 4, README.md was corrected. The owner has settled the other questions, with no change in behavior.
 
 ## 2027-01-08, of beddcdf
 Two bugs were found. Each result here came from a separate program that imports the package.
