@@ -1,8 +1,5 @@
 import stability { Analyzer, BadInterval, BadReading, max_interval, max_reading }
-import ./streams { analyze, measured, white_noise, with_drift }
-
-// The NBS test data. The deviations that it should give are published in NIST SP 1065, section 12.
-const nbs_readings = [892.0, 809.0, 823.0, 798.0, 671.0, 644.0, 883.0, 903.0, 677.0]
+import ./streams { analyze, measured, nbs_readings, white_noise, with_drift }
 
 test "the Allan deviations of the NBS data are the published ones" {
   points = analyze(nbs_readings, 0.5).allan().points

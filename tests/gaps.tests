@@ -1,5 +1,5 @@
 import stability { Analyzer, BadReading, Point, max_reading }
-import ./streams { analyze, analyze_runs, white_noise }
+import ./streams { analyze, analyze_runs, rows, white_noise }
 
 test "a jump during a gap isn't seen" {
   analyzer = analyze_runs([List.filled(13, 0.1), [], List.filled(1, 7.0), List.filled(8, -1e9)])
@@ -28,6 +28,16 @@ test "a refused reading counts as missing" {
 
 test "readings that are all isolated give no curve" {
   expect analyze_runs([[1.0], [2.0], [3.0], [4.0]]).allan().points.is_empty()
+}
+
+test "a gap in a copy of an analyzer leaves the original's run alone" {
+  var original = analyze([1.0, 2.0, 4.0])
+  var duplicate = copy original
+  original.add(8.0)
+  duplicate.mark_gap()
+  for reading in [10.0, 13.0] { duplicate.add(reading) }
+  expect rows(original.allan()) == [(1.0, "1.87083", 3), (2.0, "3.18198", 1)]
+  expect rows(duplicate.allan()) == [(1.0, "1.52753", 3)]
 }
 
 // The textbook definition, which keeps every reading.

@@ -13,6 +13,29 @@ fn expect_no_conclusion(curve: Curve) {
   expect curve.stretches.map(stretch => stretch.noise) == [:quiet, :unclear]
 }
 
+// Each point's resolution, in units of 2^-52.
+fn resolutions(curve: Curve) -> List<F64> { curve.points.map(point => point.resolution.ldexp(52)) }
+
+test "a run's first reading counts toward the resolution" {
+  // In F64 arithmetic, 0.2 + |0.2 - 0.9| is just under 0.9.
+  curve = analyze([0.9, 0.2]).allan()
+  expect resolutions(curve) == [0.9]
+  expect curve.points[0].deviation.is_near(0.49497, 5e-6)
+}
+
+test "a scale's resolution goes by the readings up to its last difference, even one of zero" {
+  analyzer = analyze(ramp(0.0, 1.0, 10))
+  expect analyzer.hadamard().points.map(point => point.deviation) == [0.0, 0.0]
+  expect resolutions(analyzer.hadamard()) == [18.0, 18.0]
+  expect resolutions(analyzer.allan()) == [18.0, 18.0, 14.0]
+}
+
+test "a scale that has used only a run's constant start has the least resolution" {
+  curve = analyze(List.filled(8, 5.0) + [6.0]).allan()
+  expect curve.points.map(point => (point.deviation, point.resolution))
+    == [(0.25, F64(7).ldexp(-52)), (0.0, 5e-324), (0.0, 5e-324)]
+}
+
 test "nothing is concluded from the rounding of readings that drift from an offset" {
   (start, rate) = each((1e7, 0.001), (-1e7, 0.37), (1e7, 1e-12), (-5e3, 0.1), (1e299, 1e285))
   expect_no_conclusion(analyze(ramp(start, rate, 100_000)).hadamard())

@@ -2,6 +2,9 @@
 import random
 import stability { Analyzer, Budget, Curve, Point, Term, TimeErrorAnalyzer }
 
+// The NBS test data. The deviations that it should give are published in NIST SP 1065, section 12.
+pub const nbs_readings = [892.0, 809.0, 823.0, 798.0, 671.0, 644.0, 883.0, 903.0, 677.0]
+
 pub fn analyze(readings: [F64], interval: F64 = 1.0) -> Analyzer {
   var analyzer = Analyzer.new(interval)
   for reading in readings { analyzer.add(reading) }
@@ -27,6 +30,11 @@ pub fn measure(time_errors: [F64], interval: F64 = 1.0) -> TimeErrorAnalyzer {
 // A curve's points without their resolution, which depends on the size of the readings.
 pub fn measured(curve: Curve) -> List<Point> {
   curve.points.map(point => Point { ..point, resolution: 0.0 })
+}
+
+// Each point's time, deviation and count of differences.
+pub fn rows(curve: Curve) -> List<(F64, Text, Int)> {
+  curve.points.map(point => (point.tau, point.deviation.to_fixed(5), point.differences))
 }
 
 pub fn white_noise(seed: Int, count: Size) -> List<F64> {

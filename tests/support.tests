@@ -1,6 +1,6 @@
 // How many differences a scale needs before anything is concluded from it.
 import stability { Curve, Stretch }
-import ./streams { analyze }
+import ./streams { analyze, nbs_readings }
 
 // Returns a constant stream's two curves, where the third scale has this many differences.
 fn curves_with(differences: Size) -> List<Curve> {
@@ -38,4 +38,12 @@ test "the caller's number decides how far a noise is named" {
     Stretch { from_tau: 1.0, to_tau: last_tau, noise: :quiet },
     Stretch { from_tau: last_tau, to_tau: 256.0, noise: :unclear },
   ]
+}
+
+test "a support of 0 is the same as 1, and a higher one can leave too little data" {
+  analyzer = analyze(nbs_readings)
+  expect analyzer.allan(0) == analyzer.allan(1)
+  expect analyzer.hadamard(0) == analyzer.hadamard(1)
+  expect analyzer.allan(each(0, 1)).best == :no_gain
+  expect analyzer.allan(2).best == :too_little_data
 }

@@ -1,13 +1,10 @@
-import stability { BadInterval, BadTimeError, Curve, TimeErrorAnalyzer }
-import ./streams { analyze, analyze_runs, measure, seen_terms, sizes, with_drift }
+import stability { BadInterval, BadTimeError, TimeErrorAnalyzer }
+import ./streams {
+  analyze, analyze_runs, measure, nbs_readings, rows, seen_terms, sizes, with_drift,
+}
 
 // These make the NBS test data.
 const nbs_time_errors = [0.0, 892.0, 1701.0, 2524.0, 3322.0, 3993.0, 4637.0, 5520.0, 6423.0, 7100.0]
-
-// Each point's time, deviation and count of differences.
-fn rows(curve: Curve) -> List<(F64, Text, Int)> {
-  curve.points.map(point => (point.tau, point.deviation.to_fixed(5), point.differences))
-}
 
 test "ten time errors give the curves of their nine readings" {
   clock = measure(nbs_time_errors)
@@ -15,7 +12,7 @@ test "ten time errors give the curves of their nine readings" {
   expect rows(clock.allan()) == [(1.0, "91.22945", 8), (2.0, "115.80821", 3), (4.0, "39.06765", 1)]
   expect rows(clock.hadamard()) == [(1.0, "70.80607", 7), (2.0, "116.79799", 2)]
 
-  plain = analyze([892.0, 809.0, 823.0, 798.0, 671.0, 644.0, 883.0, 903.0, 677.0])
+  plain = analyze(nbs_readings)
   expect clock.allan() == plain.allan()
   expect clock.hadamard() == plain.hadamard()
 }

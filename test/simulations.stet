@@ -1,4 +1,4 @@
-// Draws up budgets for 100 simulated streams of each kind, and checks that at least 90 are right.
+// Analyzes 100 simulated streams of each kind, and checks that at least 90 give what's expected.
 import math { pi }
 import random { Rng }
 import stability { Analyzer, Budget, Term, TimeErrorAnalyzer }
@@ -189,6 +189,35 @@ fn refuses_only_a_large_outlier(seed: Int) -> Bool {
     and sees_only(noise_with_outlier(seed, 12.0).budget(), :white, 5.0, 1.0)
 }
 
+fn understates_the_noise_of_a_stuck_sensor(seed: Int) -> Bool {
+  var analyzer = Analyzer.new(1.0), rng = random.new(seed)
+  for second in 0..20_000 {
+    analyzer.add(if second < 5000 { rng.normal() } else { 0.0 })
+  }
+
+  // Only a quarter of the differences have noise, so chance moves the curve more than a budget
+  // allows for, and now and then it's refused. That counts as a miss.
+  budget = analyzer.budget() catch _ { return false }
+  budget.white.is_seen() and 0.4 <= budget.white.value <= 0.55
+}
+
+fn sees_drift_in_hum_that_is_left_out(seed: Int) -> Bool {
+  var analyzer = Analyzer.new(1.0 / 400.0), rng = random.new(seed)
+  for at in 0..10_000 {
+    analyzer.add((2.0 * pi * F64(at) / 8.0 + 0.3).sin() + 1e-5 * rng.normal())
+  }
+
+  drift = analyzer.budget(shortest: 0.02).drift
+  drift.is_seen() and is_within(-drift.value, 2.0, 6.25e-5)
+}
+
+fn finds_the_best_time_of_an_aging_oscillator(seed: Int) -> Bool {
+  var analyzer = Analyzer.new(1.0), rng = random.new(seed)
+  for second in 0..100_000 { analyzer.add(rng.normal() + 1e-5 * F64(second * second)) }
+
+  analyzer.hadamard().best is :found(best) and best.tau == 64.0
+}
+
 // Unlike the other cases, this has to hold for every stream.
 fn check_that_nothing_stands_out_of_white_noise() {
   for seed in 0..1000 {
@@ -218,5 +247,8 @@ fn main() {
   check("a receiver's pulse", measures_the_jitter_of_a_pulse)
   check("a corrected clock", needs_a_gap_at_a_step)
   check("an outlier", refuses_only_a_large_outlier)
+  check("a stuck sensor", understates_the_noise_of_a_stuck_sensor)
+  check("hum", sees_drift_in_hum_that_is_left_out)
+  check("an aging oscillator", finds_the_best_time_of_an_aging_oscillator)
   check_that_nothing_stands_out_of_white_noise()
 }
