@@ -1,5 +1,6 @@
 // What is kept for one averaging time.
 import ./definition { averages, first_differences, second_differences, steps }
+import ./resolution { Average, Resolution }
 import ./squares { Squares }
 
 // The weight is the sum of the squares of a difference's coefficients, which are (1, -1) or
@@ -14,85 +15,80 @@ type Count = Int where it >= 0
 pub type Scale {
   // How many averages have been completed since the last gap.
   pub readonly averages: Count = 0,
-  pub readonly latest: F64 = 0.0,
+  pub readonly latest: Average = Average.zero(),
 
   // The latest average minus the one before it.
   latest_step: F64 = 0.0,
-
-  // What rounding at the shorter scales has taken from the latest average. It's divided by epsilon,
-  // so that it compares with a peak and doesn't vanish when the readings are subnormal.
-  latest_loss: F64 = 0.0,
 
   // The differences between neighboring averages, and the differences between those.
   pub readonly first: Squares = Squares.new(),
   pub readonly second: Squares = Squares.new(),
 
-  // The largest magnitude behind any of those differences, which sets the size of rounding errors.
-  // A difference of zero counts too, since rounding may be what made it zero.
-  first_peak: F64 = 0.0,
-  second_peak: F64 = 0.0,
+  // Each covers the rounding behind any of those differences. A difference of zero counts too,
+  // since rounding may be what made it zero.
+  first_resolution: Resolution = Resolution.new(),
+  second_resolution: Resolution = Resolution.new(),
 }
 
 pub fn Scale.new() -> Scale { Scale {} }
 
-// Takes the next average. Every second one completes a pair, whose mean is returned, since that's
-// the next average at twice this scale. `peak` is the largest magnitude since the last gap, or 0
-// while the run is constant.
-pub fn Scale.add(edit self, average: F64, peak: F64) -> F64? {
-  claim @is_after(old self, average)
+// Takes the next average of 2^level readings. Every second one completes a pair, whose mean is
+// returned, since that's the next average at twice this scale. `run` is the current run's
+// resolution.
+pub fn Scale.add(edit self, average: Average, level: Int, edit run: Resolution) -> Average? {
+  claim @is_after(old self, average.value)
   claim @first.count == old @first.count + Int(@averages > 1)
   claim @second.count == old @second.count + Int(@averages > 2)
   claim (result is not none) == (@averages % 2 == 0)
-  claim if result is some(mean) { identical(mean, (old @latest + average) / 2.0) }
-  claim if (old self).is_zero() and average == 0.0 { @is_zero() and (result else 0.0) == 0.0 }
+  claim if result is some(mean) {
+    identical(mean.value, (old @latest.value + average.value) / 2.0)
+  }
 
-  previous = @latest
-  step = average - previous
+  claim if (old self).is_zero() and average.value == 0.0 {
+    @is_zero() and (result?.value else 0.0) == 0.0
+  }
+
+  if @averages % 2 == 0 {
+    @record(average, run)
+    return none
+  }
+
+  // The mean comes first, so that the differences that end here cover its loss too.
+  mean = run.mean_of(@latest, average, level)
+  @record(average, run)
+  mean
+}
+
+// Takes each difference that ends at this average, which then becomes the latest.
+fn Scale.record(edit self, average: Average, run: Resolution) {
+  step = average.value - @latest.value
   if @averages >= 1 {
     @first.add(step)
-    if peak > @first_peak { @first_peak = peak }
+    @first_resolution.cover(run)
   }
 
   if @averages >= 2 {
     @second.add(step - @latest_step)
-    if peak > @second_peak { @second_peak = peak }
+    @second_resolution.cover(run)
   }
 
   @latest = average
   @latest_step = step
   @averages += 1
-  if @averages % 2 == 0 { (previous + average) / 2.0 } else { none }
-}
-
-// Takes the loss of the average that's about to be added. Returns the loss of the mean that it
-// completes, or 0 if there's none.
-pub fn Scale.carry_loss(edit self, average: F64, loss: F64) -> F64 {
-  previous_loss = replace(edit @latest_loss, loss)
-  if @averages % 2 == 0 { return 0.0 }
-
-  // This is Knuth's two-sum, on twice the mean, since halving a subnormal number rounds too.
-  sum = (@latest + average) / 2.0 * 2.0
-  added = sum - @latest
-  shortfall = (@latest - (sum - added)) + (average - added)
-  (previous_loss + loss + shortfall / F64.epsilon()) / 2.0
 }
 
 // Forgets the recent averages, so that no later difference can use them.
 pub fn Scale.restart(edit self) {
   @averages = 0
-  @latest = 0.0
+  @latest = Average.zero()
   @latest_step = 0.0
-  @latest_loss = 0.0
 }
 
 pub fn Scale.resolution(self, statistic: Statistic) -> F64 {
-  peak = match statistic {
-    :allan => @first_peak
-    :hadamard => @second_peak
+  match statistic {
+    :allan => @first_resolution.size()
+    :hadamard => @second_resolution.size()
   }
-
-  // Below the smallest normal number, F64s get no closer together.
-  max(peak, F64.smallest_normal()) * F64.epsilon()
 }
 
 pub fn Scale.squares(self, statistic: Statistic) -> Squares {
@@ -104,7 +100,7 @@ pub fn Scale.squares(self, statistic: Statistic) -> Squares {
 
 // Whether this is `earlier` with one more average, and with each difference that ends at it.
 pub spec fn Scale.is_after(self, earlier: Scale, average: F64) -> Bool {
-  step = average - earlier.latest
+  step = average - earlier.latest.value
   has_first = if @averages > 1 {
     @first.is_after(earlier.first, step)
   } else {
@@ -118,7 +114,7 @@ pub spec fn Scale.is_after(self, earlier: Scale, average: F64) -> Bool {
   }
 
   @averages == earlier.averages + 1
-    and identical(@latest, average)
+    and identical(@latest.value, average)
     and identical(@latest_step, step)
     and has_first
     and has_second
@@ -136,7 +132,7 @@ pub spec fn Scale.follows(self, level: Int, past_runs: [List<F64>], run: [F64]) 
 // Whether it has taken these averages since the last gap, and these differences before it.
 pub spec fn Scale.has_taken(self, values: [F64], first: [F64], second: [F64]) -> Bool {
   @averages == values.size
-    and (values.size < 1 or identical(@latest, values[values.size - 1]))
+    and (values.size < 1 or identical(@latest.value, values[values.size - 1]))
     and (values.size < 2 or identical(@latest_step, steps(values)[values.size - 2]))
     and @first.holds(first + steps(values))
     and @second.holds(second + steps(steps(values)))
@@ -146,12 +142,12 @@ pub spec fn Scale.has_only_totals_of(self, other: Scale) -> Bool {
   identical(self, Scale {
     first: other.first,
     second: other.second,
-    first_peak: other.first_peak,
-    second_peak: other.second_peak,
+    first_resolution: other.first_resolution,
+    second_resolution: other.second_resolution,
   })
 }
 
 // Whether every average so far was zero.
 pub spec fn Scale.is_zero(self) -> Bool {
-  @latest == 0.0 and @latest_step == 0.0 and @first.is_zero() and @second.is_zero()
+  @latest.value == 0.0 and @latest_step == 0.0 and @first.is_zero() and @second.is_zero()
 }

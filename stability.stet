@@ -14,6 +14,7 @@ import ./definition {
 }
 import ./noise
 import ./point
+import ./resolution { Resolution }
 import ./scale { Scale, Statistic }
 import ./squares { one_stands_out }
 import ./term
@@ -40,10 +41,6 @@ pub const default_min_differences = 30
 
 // Scale k averages 2^k readings, so these cover as many readings as an Int can count.
 const scale_count = 63
-
-// Rounding is followed from this scale on. The shorter ones can lose at most one resolution between
-// them, and following those too made adding a reading a fifth slower.
-const first_level_with_loss = 2
 
 // Beyond these, a difference between readings or an averaging time could overflow an F64.
 pub const max_reading = 1e300
@@ -73,11 +70,8 @@ pub type Analyzer {
   // offset, such as an oscillator's 10 MHz, would round away the differences between long averages.
   origin: F64 = 0.0,
 
-  // The largest |reading| + |reading - origin| since the last gap. A reading was rounded in
-  // proportion to the first before it got here, and its averages are in proportion to the second.
-  // It's 0 while the run is constant, since then every difference is exact. It's raised to any
-  // average's loss that's larger, which is rare, since rounding errors mostly cancel.
-  peak: F64 = 0.0,
+  // Covers the rounding since the last gap.
+  resolution: Resolution = Resolution.new(),
   scales: [Scale; scale_count],
   trend: Trend = Trend.new(),
 
@@ -129,12 +123,8 @@ pub fn Analyzer.add(edit self, reading: F64) fails BadReading {
 
   if @run_length() == 0 { @origin = reading }
 
-  var average = reading - @origin, loss = 0.0
-  if average != 0.0 {
-    @peak = max(@peak, max(@origin.abs(), reading.abs() + average.abs()))
-  }
-
-  @trend.add(average, @run_length())
+  var average = @resolution.average_of(reading, @origin)
+  @trend.add(average.value, @run_length())
   spec earlier = @run
   @run = proof_only(earlier + [reading])
   for level in 0..scale_count {
@@ -143,17 +133,20 @@ pub fn Analyzer.add(edit self, reading: F64) fails BadReading {
     invariant every at in 0..level { @scales[at].follows(at, @past_runs, @run) }
 
     // `average` is the one that the reading has completed at this scale.
-    invariant identical(averages(@run, level), averages(earlier, level) + [average])
-    invariant if stays_constant { average == 0.0 and @is_flat() }
-
-    if level >= first_level_with_loss {
-      loss = @scales[level].carry_loss(average, loss)
-      if loss.abs() > @peak { @peak = loss.abs() }
-    }
+    invariant identical(averages(@run, level), averages(earlier, level) + [average.value])
+    invariant if stays_constant { average.value == 0.0 and @is_flat() }
 
     spec before = @scales[level]
-    mean = @scales[level].add(average, @peak)
-    proof passes_on_the_mean(before, @scales[level], level, @past_runs, earlier, @run, average)
+    mean = @scales[level].add(average, level, edit @resolution)
+    proof passes_on_the_mean(
+      before,
+      @scales[level],
+      level,
+      @past_runs,
+      earlier,
+      @run,
+      average.value,
+    )
     average = mean else return
   }
 }
@@ -169,7 +162,7 @@ pub fn Analyzer.mark_gap(edit self) {
   @past_runs = proof_only(@past_runs + [@run])
   @run = proof_only([])
   @origin = 0.0
-  @peak = 0.0
+  @resolution = Resolution.new()
   for edit scale in @scales { scale.restart() }
 }
 
@@ -339,7 +332,7 @@ pub spec fn Analyzer.runs(self) -> [Int] { @readings().map(run => run.size) }
 // use them.
 pub spec fn Analyzer.has_only_totals_of(self, earlier: Analyzer) -> Bool {
   @origin == 0.0
-    and @peak == 0.0
+    and identical(@resolution, Resolution.new())
     and @trend.has_only_totals()
     and every level, scale in @scales { scale.has_only_totals_of(earlier.scales[level]) }
 }

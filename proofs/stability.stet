@@ -69,7 +69,7 @@ proof fn passes_on_the_mean(
   claim if after.averages % 2 == 0 {
     identical(
       averages(run, level + 1),
-      averages(earlier, level + 1) + [(before.latest + average) / 2.0],
+      averages(earlier, level + 1) + [(before.latest.value + average) / 2.0],
     )
   } else {
     every above in level + 1..scale_count {
