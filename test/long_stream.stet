@@ -1,7 +1,8 @@
 // Feeds the built package a long stream from a simulated 10 MHz oscillator, and checks that the
 // counts are exact and the curve and the budget are still accurate at the end.
 import random
-import stability { Analyzer, Term }
+import stability { Analyzer }
+import ../tests/streams { seen_terms }
 
 const length = 1 << 26
 
@@ -30,7 +31,5 @@ fn main() {
   // All but the seven shortest scales count as no noise, which takes a little off the estimate.
   budget = analyzer.budget()
   if not (budget.white.value / jitter).is_near(1.0, 0.01) { panic("inaccurate:\n{budget}") }
-  if Term.all.filter(term => budget.estimate(term).is_seen()) != [:white] {
-    panic("only white noise is there:\n{budget}")
-  }
+  if seen_terms(budget) != [:white] { panic("only white noise is there:\n{budget}") }
 }

@@ -1,7 +1,11 @@
 // Analyzes 100 simulated streams of each kind, and checks that at least 90 give what's expected.
 import math { pi }
-import random { Rng }
-import stability { Analyzer, Budget, Term, TimeErrorAnalyzer }
+import random
+import stability { Analyzer, Budget, Term }
+import ../tests/streams {
+  aging, analyze, analyze_clock, analyze_clock_with_gap, corrected_pulse, flicker_noise,
+  noise_with_outlier, pulse, refusal, seen_terms, white_noise,
+}
 
 // A stream's true Q, N, B, K and R, and the chance that a reading is lost.
 data Sensor {
@@ -17,29 +21,10 @@ data Sensor {
 
 const gyroscope = Sensor { interval: 0.01, length: 200_000, n: 0.005, k: 0.003 }
 
-// Adds up equally strong sources that forget at doubling rates, which gives a 1/f spectrum.
-fn flicker_noise(edit rng: Rng, length: Size, size: F64) -> List<F64> {
-  var readings = List.filled(length, 0.0)
-  if size == 0.0 { return readings }
-
-  strength = size * (F64(2).ln() / pi).sqrt()
-  for octave in 0..18 {
-    memory = (-F64(-octave).exp2()).exp()
-    kick = (1.0 - memory * memory).sqrt()
-    var source = rng.normal()
-    for edit reading in readings {
-      source = memory * source + kick * rng.normal()
-      reading += strength * source
-    }
-  }
-
-  readings
-}
-
 fn Sensor.simulate(self, seed: Int) -> Analyzer {
   var analyzer = Analyzer.new(@interval), rng = random.new(seed)
   var phase = rng.normal(), walk = 0.0
-  for at, flicker in flicker_noise(edit rng, @length, @b) {
+  for at, flicker in flicker_noise(edit rng, @length, @b, octaves: 18) {
     previous = replace(edit phase, rng.normal())
     walk += @k * @interval.sqrt() * rng.normal()
     noise =
@@ -69,8 +54,7 @@ fn is_within(value: F64, percent: F64, truth: F64) -> Bool {
 
 // Whether just this term is seen, and its estimate is near the truth.
 fn sees_only(budget: Budget, term: Term, percent: F64, truth: F64) -> Bool {
-  Term.all.filter(other => budget.estimate(other).is_seen()) == [term]
-    and is_within(budget.estimate(term).value, percent, truth)
+  seen_terms(budget) == [term] and is_within(budget.estimate(term).value, percent, truth)
 }
 
 fn measures_a_gyroscope(seed: Int) -> Bool {
@@ -127,11 +111,6 @@ fn sees_only_a_walk_in_a_walk(seed: Int) -> Bool {
     and budget.deviation_at(1.0).largest == :random_walk
 }
 
-fn is_mismatched(analyzer: Analyzer) -> Bool {
-  _ = analyzer.budget() catch reason { return reason is :mismatch(_) }
-  false
-}
-
 fn leaves_out_a_daily_cycle(seed: Int) -> Bool {
   var analyzer = Analyzer.new(60.0), rng = random.new(seed)
   for minute in 0..90 * 1440 {
@@ -139,61 +118,30 @@ fn leaves_out_a_daily_cycle(seed: Int) -> Bool {
   }
 
   budget = analyzer.budget(longest: 2000.0)
-  is_mismatched(analyzer)
+  refusal(analyzer) is some(:mismatch(_))
     and (budget.shortest(), budget.longest()) == (60.0, 1920.0)
     and is_within(budget.white.value, 5.0, 7.746)
 }
 
 fn measures_the_jitter_of_a_pulse(seed: Int) -> Bool {
-  var clock = TimeErrorAnalyzer.new(1.0), rng = random.new(seed)
-  for second in 0..100_000 { clock.add(2e-9 * F64(second) + 5e-9 * rng.normal()) }
-
-  sees_only(clock.budget(), :phase, 2.0, 5e-9)
-}
-
-fn stands_out_at_one_second(analyzer: Analyzer, shortest: F64 = 0.0) -> Bool {
-  _ = analyzer.budget(shortest: shortest) catch reason { return reason == :stands_out(1.0) }
-  false
-}
-
-// The pulse, with its clock corrected by 1 ms halfway.
-fn corrected_pulse(seed: Int, has_gap: Bool) -> Analyzer {
-  var clock = TimeErrorAnalyzer.new(1.0), rng = random.new(seed)
-  for second in 0..10_000 {
-    if has_gap and second == 5000 { clock.mark_gap() }
-    correction = if second < 5000 { 0.0 } else { 1e-3 }
-    clock.add(2e-9 * F64(second) + 5e-9 * rng.normal() + correction)
-  }
-
-  clock.frequencies
+  sees_only(analyze_clock(pulse(seed, 100_000)).budget(), :phase, 2.0, 5e-9)
 }
 
 fn needs_a_gap_at_a_step(seed: Int) -> Bool {
-  stands_out_at_one_second(corrected_pulse(seed, has_gap: false))
-    and sees_only(corrected_pulse(seed, has_gap: true).budget(), :phase, 5.0, 5e-9)
-}
-
-fn noise_with_outlier(seed: Int, height: F64) -> Analyzer {
-  var analyzer = Analyzer.new(1.0), rng = random.new(seed)
-  for second in 0..10_000 {
-    analyzer.add(rng.normal() + if second == 5000 { height } else { 0.0 })
-  }
-
-  analyzer
+  log = corrected_pulse(seed)
+  refusal(analyze_clock(log).frequencies) == :stands_out(1.0)
+    and sees_only(analyze_clock_with_gap(log[..5000], log[5000..]).budget(), :phase, 5.0, 5e-9)
 }
 
 fn refuses_only_a_large_outlier(seed: Int) -> Bool {
-  spoiled = noise_with_outlier(seed, 1000.0)
-  stands_out_at_one_second(spoiled)
-    and stands_out_at_one_second(spoiled, shortest: 4.0)
-    and sees_only(noise_with_outlier(seed, 12.0).budget(), :white, 5.0, 1.0)
+  spoiled = analyze(noise_with_outlier(seed, 1000.0))
+  refusal(spoiled) == :stands_out(1.0)
+    and refusal(spoiled, shortest: 4.0) == :stands_out(1.0)
+    and sees_only(analyze(noise_with_outlier(seed, 12.0)).budget(), :white, 5.0, 1.0)
 }
 
 fn understates_the_noise_of_a_stuck_sensor(seed: Int) -> Bool {
-  var analyzer = Analyzer.new(1.0), rng = random.new(seed)
-  for second in 0..20_000 {
-    analyzer.add(if second < 5000 { rng.normal() } else { 0.0 })
-  }
+  analyzer = analyze(white_noise(seed, 5000) + List.filled(15_000, 0.0))
 
   // Only a quarter of the differences have noise, so chance moves the curve more than a budget
   // allows for, and now and then it's refused. That counts as a miss.
@@ -212,19 +160,14 @@ fn sees_drift_in_hum_that_is_left_out(seed: Int) -> Bool {
 }
 
 fn finds_the_best_time_of_an_aging_oscillator(seed: Int) -> Bool {
-  var analyzer = Analyzer.new(1.0), rng = random.new(seed)
-  for second in 0..100_000 { analyzer.add(rng.normal() + 1e-5 * F64(second * second)) }
-
-  analyzer.hadamard().best is :found(best) and best.tau == 64.0
+  analyze(aging(seed, 100_000, 1e-5)).hadamard().best is :found(best) and best.tau == 64.0
 }
 
 // Unlike the other cases, this has to hold for every stream.
 fn check_that_nothing_stands_out_of_white_noise() {
   for seed in 0..1000 {
     analyzer = Sensor { length: 256, n: 1.0 }.simulate(seed)
-    _ = analyzer.budget() catch reason {
-      if reason is :stands_out(_) { panic("seed {seed}: {reason}") }
-    }
+    if refusal(analyzer) is some(:stands_out(tau)) { panic("seed {seed} stands out at {tau} s") }
   }
 }
 

@@ -1,5 +1,5 @@
 import stability { Point }
-import ./streams { analyze, white_noise, with_drift }
+import ./streams { analyze, ramp, white_noise, with_drift }
 
 test "the best time is where drift takes over from white noise" {
   // The Allan variance is 1 / window + (rate * window)^2 / 2, which is lowest at rate^(-2/3) = 16.
@@ -15,7 +15,7 @@ test "white noise alone has no best time" {
 }
 
 test "a constant stream and pure drift have no best time" {
-  readings = with_drift(List.filled(1000, 0.1), each(0.0, 0.1))
+  readings = ramp(0.1, each(0.0, 0.1), 1000)
   expect analyze(readings).allan().best == :no_gain
 }
 
@@ -28,7 +28,7 @@ test "the caller can choose how many differences are enough" {
 
 test "nothing is concluded from the rounding errors of pure drift" {
   rate = each(0.1, 0.37, -3.3, 1e-12)
-  curve = analyze(with_drift(List.filled(100_000, 0.0), rate)).hadamard()
+  curve = analyze(ramp(0.0, rate, 100_000)).hadamard()
   expect curve.best == :no_gain
   expect curve.stretches.map(stretch => stretch.noise) == [:quiet, :unclear]
 }

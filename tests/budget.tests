@@ -1,18 +1,11 @@
 import math { pi }
 import stability { Analyzer, NoBudget, Prediction }
-import ./streams { analyze, analyze_runs, seen_terms, sizes, white_noise, with_drift }
-
-fn ramp(start: F64, step: F64, count: Size) -> List<F64> {
-  with_drift(List.filled(count, start), step)
+import ./streams {
+  analyze, analyze_runs, ramp, refusal, seen_terms, sizes, white_noise, with_drift,
 }
 
 fn times_used(analyzer: Analyzer, shortest: F64, longest: F64) -> List<F64> {
   analyzer.budget(shortest: shortest, longest: longest).points.map(point => point.tau)
-}
-
-fn refusal(analyzer: Analyzer) -> NoBudget? {
-  _ = analyzer.budget() catch reason { return reason }
-  none
 }
 
 test "a ramp is all drift" {

@@ -1,7 +1,7 @@
 // What has to hold of a budget, whatever the readings are.
 import random
 import stability { Analyzer, Budget, Term, max_reading }
-import ./streams { analyze, analyze_runs, seen_terms, sizes, white_noise, with_drift }
+import ./streams { analyze, analyze_runs, ramp, seen_terms, sizes, white_noise, with_drift }
 
 // White noise and a walk, in one run that's long enough for a budget and then runs of these
 // lengths.
@@ -76,7 +76,7 @@ test "a ramp's rounding is no noise, and its rate is in range" (seed: u32) {
   var rng = random.new(seed)
   start = rng.normal().ldexp(rng.below(1800) - 900)
   rate = start * rng.normal().ldexp(4 - rng.below(50))
-  budget = analyze(with_drift(List.filled(600, start), rate)).budget()
+  budget = analyze(ramp(start, rate, 600)).budget()
   expect sizes(budget)[..4] == [0.0; 4]
   expect seen_terms(budget).all(term => term == :drift)
   expect budget.drift.low <= rate <= budget.drift.high
@@ -85,7 +85,7 @@ test "a ramp's rounding is no noise, and its rate is in range" (seed: u32) {
 test "no drift is seen in the rounding of slopes that cancel" (seed: u32) {
   // These readings are exact, but their sums aren't.
   step = F64((1 << 42) + random.new(seed).below(1 << 42))
-  rising = with_drift(List.filled(1000, 0.0), step)
+  rising = ramp(0.0, step, 1000)
   expect seen_terms(analyze_runs([rising, rising, rising.reversed(), rising.reversed()]).budget())
     == []
 }

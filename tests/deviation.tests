@@ -1,5 +1,5 @@
 import stability { Analyzer, BadInterval, BadReading, max_interval, max_reading }
-import ./streams { analyze, measured, nbs_readings, white_noise, with_drift }
+import ./streams { analyze, nbs_readings, white_noise, with_drift, without_resolutions }
 
 test "the Allan deviations of the NBS data are the published ones" {
   points = analyze(nbs_readings, 0.5).allan().points
@@ -57,8 +57,10 @@ test "a large offset costs no accuracy" {
   // Floats near 2^52 are whole numbers, so the readings are exact, but their averages wouldn't be.
   readings = white_noise(2, 1024).map(reading => reading.round())
   shifted = readings.map(reading => reading + F64(3 << 51))
-  expect measured(analyze(shifted).allan()) == measured(analyze(readings).allan())
-  expect measured(analyze(shifted).hadamard()) == measured(analyze(readings).hadamard())
+  expect without_resolutions(analyze(shifted).allan())
+    == without_resolutions(analyze(readings).allan())
+  expect without_resolutions(analyze(shifted).hadamard())
+    == without_resolutions(analyze(readings).hadamard())
 
   // There, noise of this size could be the readings' own rounding.
   expect analyze(shifted).allan().points.all(point => point.is_quiet())
@@ -86,13 +88,13 @@ test "a reading that would spoil the sums is refused" {
   expect analyzer.allan() == analyze(nbs_readings).allan()
 }
 
-fn refusal(interval: F64, reading: F64) -> Text {
+fn message(interval: F64, reading: F64) -> Text {
   _ = analyze([reading], interval) catch problem { return "{problem}" }
   ""
 }
 
 test "a refusal says what was given and what's allowed" {
-  expect refusal(-1.0, 0.0)
+  expect message(-1.0, 0.0)
     == "the interval is -1 seconds, but has to be above 0 and at most 1e+280"
-  expect refusal(1.0, -2e300) == "the reading -2e+300 isn't a number within ±1e+300"
+  expect message(1.0, -2e300) == "the reading -2e+300 isn't a number within ±1e+300"
 }

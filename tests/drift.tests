@@ -1,5 +1,5 @@
 // Steady drift doesn't change the Hadamard curve, whatever the offset and wherever the gaps are.
-import ./streams { analyze, analyze_runs, measured, white_noise, with_drift }
+import ./streams { analyze, analyze_runs, white_noise, with_drift, without_resolutions }
 
 // The readings between two gaps, which have their own offset and rate of drift.
 data Run { length: u8, seed: u32, offset: i32, rate: i16 }
@@ -16,7 +16,8 @@ test "where nothing is rounded, drift changes no bit of the Hadamard curve" (run
   steady = runs.map(run => whole_noise(run.seed, run.length))
   moved =
     List.filled_by(runs.size, at => drifting(steady[at], F64(runs[at].offset), F64(runs[at].rate)))
-  expect measured(analyze_runs(moved).hadamard()) == measured(analyze_runs(steady).hadamard())
+  expect without_resolutions(analyze_runs(moved).hadamard())
+    == without_resolutions(analyze_runs(steady).hadamard())
 }
 
 test "otherwise it moves each point by no more than its resolution" (runs: List<Run>) {
@@ -41,7 +42,7 @@ test "otherwise it moves each point by no more than its resolution" (runs: List<
 
 test "drift changes none of the long scales either" {
   steady = whole_noise(0, 100_000)
-  points = measured(analyze(drifting(steady, 1e10, -37.0)).hadamard())
+  points = without_resolutions(analyze(drifting(steady, 1e10, -37.0)).hadamard())
   expect points.size == 16
-  expect points == measured(analyze(steady).hadamard())
+  expect points == without_resolutions(analyze(steady).hadamard())
 }

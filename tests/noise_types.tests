@@ -1,6 +1,6 @@
 import random
 import stability { Curve, Noise, Stretch }
-import ./streams { analyze, white_noise, with_drift }
+import ./streams { aging, analyze, flicker_noise, white_noise, with_drift }
 
 const length = 16384
 
@@ -15,22 +15,6 @@ fn phase_noise(seed: Int) -> List<F64> {
   List.filled_by(length, at => phases[at + 1] - phases[at])
 }
 
-// Adds up equally strong sources that forget at doubling rates, which gives a 1/f spectrum.
-fn flicker_noise(seed: Int) -> List<F64> {
-  var rng = random.new(seed), readings = List.filled(length, 0.0)
-  for octave in 0..14 {
-    memory = (-F64(-octave).exp2()).exp()
-    kick = (1.0 - memory * memory).sqrt()
-    var source = rng.normal()
-    for edit reading in readings {
-      source = memory * source + kick * rng.normal()
-      reading += source
-    }
-  }
-
-  readings
-}
-
 fn named_noises(curve: Curve) -> List<Noise> {
   var noises =
     curve.stretches.map(stretch => stretch.noise).filter(noise => noise.slope is not none)
@@ -40,10 +24,11 @@ fn named_noises(curve: Curve) -> List<Noise> {
 
 test "a pure noise is named, and no other is" {
   seed = each(0..4)
+  var rng = random.new(seed)
   (readings, noise) = match each(0..4) {
     0 => (phase_noise(seed), Noise.phase)
     1 => (white_noise(seed, length), Noise.white)
-    2 => (flicker_noise(seed), Noise.flicker)
+    2 => (flicker_noise(edit rng, length, 1.0, octaves: 14), Noise.flicker)
     else => (random_walk(seed), Noise.random_walk)
   }
 
@@ -71,12 +56,6 @@ test "a constant stream is quiet for as long as it's well supported" {
     Stretch { from_tau: 0.5, to_tau: 4.0, noise: :quiet },
     Stretch { from_tau: 4.0, to_tau: 64.0, noise: :unclear },
   ]
-}
-
-// White noise, and a drift whose rate grows steadily.
-fn aging(seed: Int, count: Size, factor: F64) -> List<F64> {
-  noise = white_noise(seed, count)
-  List.filled_by(count, at => noise[at] + factor * F64(at * at))
 }
 
 test "an aging oscillator has white noise, a bend and then drift" {

@@ -1,11 +1,7 @@
 // Nothing is concluded from variation that F64 rounding could have caused.
 import random
 import stability { Curve }
-import ./streams { analyze, white_noise, with_drift }
-
-fn ramp(start: F64, rate: F64, count: Size) -> List<F64> {
-  with_drift(List.filled(count, start), rate)
-}
+import ./streams { analyze, ramp, white_noise, with_drift }
 
 fn expect_no_conclusion(curve: Curve) {
   expect curve.points.filter(point => not point.is_quiet()) == []

@@ -1,29 +1,17 @@
 // A step or an outlier isn't reported as noise.
 import random { Rng }
-import stability { Analyzer }
-import ./streams { analyze, analyze_runs, measure, pulse, sizes, white_noise, with_drift }
+import ./streams {
+  analyze, analyze_clock, analyze_runs, corrected_pulse, noise_with_outlier, refusal, sizes,
+  white_noise, with_drift,
+}
 
 fn step(before: Size, after: Size, height: F64) -> List<F64> {
   List.filled(before, 0.0) + List.filled(after, height)
 }
 
-// The time that's given, if the budget is refused because a second difference stands out.
-fn refused_at(
-  analyzer: Analyzer,
-  support: Size = 30,
-  shortest: F64 = 0.0,
-  longest: F64 = F64.infinity(),
-) -> F64? {
-  _ = analyzer.budget(support, shortest, longest) catch reason {
-    if reason is :stands_out(tau) { return tau }
-  }
-
-  none
-}
-
 test "a step is refused, with or without drift" {
-  expect refused_at(analyze(with_drift(step(500, 500, 1000.0), each(0.0, 4096.0)))) == 1.0
-  expect refused_at(measure(step(500, 500, 1.0)).frequencies) == 1.0
+  expect refusal(analyze(with_drift(step(500, 500, 1000.0), each(0.0, 4096.0)))) == :stands_out(1.0)
+  expect refusal(analyze_clock(step(500, 500, 1.0)).frequencies) == :stands_out(1.0)
 }
 
 test "a gap in the step's place gives a budget" {
@@ -32,22 +20,19 @@ test "a gap in the step's place gives a budget" {
 }
 
 test "a clock that's corrected while it's logged is refused" {
-  var time_errors = pulse(0, 10_000)
-  for edit time_error in time_errors[5000..] { time_error += 1e-3 }
-  expect refused_at(measure(time_errors).frequencies) == 1.0
+  expect refusal(analyze_clock(corrected_pulse(0)).frequencies) == :stands_out(1.0)
 }
 
 test "one outlier is refused, even below the shortest time" {
-  var readings = white_noise(0, 10_000)
-  readings[5000] += 1000.0
-  expect refused_at(analyze(readings), shortest: each(0.0, 4.0)) == 1.0
+  expect refusal(analyze(noise_with_outlier(0, 1000.0)), shortest: each(0.0, 4.0))
+    == :stands_out(1.0)
 }
 
 test "a square has to be more than 64 times the mean" {
   // It's 64.5, 64 and 63.5 times.
   (after, is_refused) = each((67, true), (66, false), (65, false))
   analyzer = analyze(step(64, after, 1000.0))
-  expect refused_at(analyzer, support: 10) == if is_refused { 1.0 } else { none }
+  expect refusal(analyzer, support: 10) == if is_refused { :stands_out(1.0) } else { none }
   expect analyzer.budget() fails :too_few_scales
 }
 
@@ -56,17 +41,18 @@ test "a square has to be more than 2% of the sum" {
   (spikes, ends, is_refused) = each((33, 0.0, true), (33, 1.0, false), (34, 0.0, false))
   var readings = [ends] + List.filled(9998, 0.0) + [ends]
   for spike in 0..spikes { readings[128 + 256 * spike] = 1.0 }
-  expect refused_at(analyze(readings), longest: 8.0) == if is_refused { 1.0 } else { none }
+  expect refusal(analyze(readings), longest: 8.0)
+    == if is_refused { :stands_out(1.0) } else { none }
 }
 
 test "a gradual step is refused only if its scale is no longer than those that are used" {
   var readings = white_noise(0, 8192)
   for at in 4080..8192 { readings[at] += 0.5 * F64(min(at - 4080, 32)) }
   analyzer = analyze(readings)
-  expect refused_at(analyzer, longest: each(32.0, F64.infinity())) == 32.0
-  expect refused_at(analyzer, longest: 31.0) is none
-  expect refused_at(analyzer, support: 254) == 32.0
-  expect refused_at(analyzer, support: 255) is none
+  expect refusal(analyzer, longest: each(32.0, F64.infinity())) == :stands_out(32.0)
+  expect refusal(analyzer, longest: 31.0) is none
+  expect refusal(analyzer, support: 254) == :stands_out(32.0)
+  expect refusal(analyzer, support: 255) is none
 }
 
 test "a step that rounding could have made counts as no noise" {
@@ -75,7 +61,7 @@ test "a step that rounding could have made counts as no noise" {
 }
 
 test "a result that's too large is refused first" {
-  expect refused_at(analyze(step(500, 500, 1e300))) == 1.0
+  expect refusal(analyze(step(500, 500, 1e300))) == :stands_out(1.0)
   expect analyze(step(500, 500, 1e300), 1e-20).budget() fails :too_large
 }
 
@@ -83,7 +69,7 @@ test "an outlier is refused before a mismatch" {
   var readings = List.filled_by(1000, at => F64(at % 2))
   expect analyze(readings).budget() fails :mismatch(_)
   readings[500] = 20.0
-  expect refused_at(analyze(readings)) == 1.0
+  expect refusal(analyze(readings)) == :stands_out(1.0)
 }
 
 test "no large step or outlier gets a budget, wherever it is and in any unit" (seed: u32) {
@@ -95,7 +81,7 @@ test "no large step or outlier gets a budget, wherever it is and in any unit" (s
 
   power = rng.below(1700) - 900
   analyzer = analyze(readings.map(reading => reading.ldexp(power)), 0.25)
-  expect refused_at(analyzer, shortest: each(0.0, 0.5)) == 0.25
+  expect refusal(analyzer, shortest: each(0.0, 0.5)) == :stands_out(0.25)
 }
 
 // Whole-numbered noise with a few outliers and steps. A gradual step stands out only at longer
@@ -150,5 +136,10 @@ test "the refusal and its time agree with the rule in exact integers" (seed: u32
       and one_stands_out(runs, point.window)
   })
 
-  expect refused_at(analyzer, support, shortest, longest) == expected?.tau
+  reason = refusal(analyzer, support, shortest, longest)
+  if expected is some(point) {
+    expect reason == :stands_out(point.tau)
+  } else {
+    expect reason is not some(:stands_out(_))
+  }
 }

@@ -1,6 +1,6 @@
 // Any log of time errors gives exactly the results of converting it by hand.
 import stability { Analyzer, Fault, TimeErrorAnalyzer }
-import ./streams { white_noise, with_drift }
+import ./streams { analyze_clock, white_noise, with_drift }
 
 type Entry = one(F64) | jitter(F64, u8) | clock(u32, u8) | gap
 
@@ -70,9 +70,7 @@ test "any log gives the results of its readings" (entries: List<Entry>, seconds:
 
 test "the defaults and a budget's times are as for plain readings" {
   time_errors = white_noise(0, 5000)
-  var clock = TimeErrorAnalyzer.new(0.3)
-  for time_error in time_errors { clock.add(time_error) }
-
+  clock = analyze_clock(time_errors, 0.3)
   (plain, _) = convert_by_hand(time_errors.map(time_error => some(time_error)), 0.3)
   expect clock.allan() == plain.allan()
   expect clock.hadamard() == plain.hadamard()

@@ -2,13 +2,13 @@
 import big { Integer }
 import random { Rng }
 import stability { NoBudget, Point }
-import ./streams { analyze_runs, measure, pulse }
+import ./streams { analyze_clock, analyze_clock_with_gap, analyze_runs, pulse }
 
 // Many instruments log this for a failed measurement.
 const failed = 9.91e37
 
 test "a wild time error doesn't silently erase its run's noise" {
-  clock = measure([0.0, failed, 0.0, 0.0, 2.0, 2.0, 0.0, 0.0, 2.0])
+  clock = analyze_clock([0.0, failed, 0.0, 0.0, 2.0, 2.0, 0.0, 0.0, 2.0])
   (point, exact) = each(
     (clock.allan().points[1], 1.22474),
     (clock.hadamard().points[1], 1.44338),
@@ -83,9 +83,7 @@ test "no deviation is off by more than a few times its resolution" (seed: u32) {
 test "a good run doesn't hide the loss of another's noise" {
   var logs: List<List<F64>> = [pulse(0, 10_000), pulse(1, 10_000)]
   logs[0][1] = failed
-  var clock = measure(logs[0])
-  clock.mark_gap()
-  for time_error in logs[1] { clock.add(time_error) }
+  clock = analyze_clock_with_gap(logs[0], logs[1])
 
   runs = logs.map(log => List.filled_by(log.size - 1, at => log[at + 1] - log[at]))
   exact = exact_deviation(runs, 2, [1, -1])
