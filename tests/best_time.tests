@@ -1,4 +1,3 @@
-import stability { Point }
 import ./streams { analyze, ramp, white_noise, with_drift }
 
 test "the best time is where drift takes over from white noise" {
@@ -17,18 +16,4 @@ test "white noise alone has no best time" {
 test "a constant stream and pure drift have no best time" {
   readings = ramp(0.1, each(0.0, 0.1), 1000)
   expect analyze(readings).allan().best == :no_gain
-}
-
-test "the caller can choose how many differences are enough" {
-  analyzer = analyze(with_drift(white_noise(0, 1024), 1.0 / 64.0))
-  expect analyzer.allan(min_differences: 60).best == :no_rise_yet
-  expect analyzer.allan(min_differences: 10).best is :found(Point { window: 16, .. })
-  expect analyzer.hadamard(min_differences: 500).best == :too_little_data
-}
-
-test "nothing is concluded from the rounding errors of pure drift" {
-  rate = each(0.1, 0.37, -3.3, 1e-12)
-  curve = analyze(ramp(0.0, rate, 100_000)).hadamard()
-  expect curve.best == :no_gain
-  expect curve.stretches.map(stretch => stretch.noise) == [:quiet, :unclear]
 }

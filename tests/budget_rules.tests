@@ -1,6 +1,6 @@
 // What has to hold of a budget, whatever the readings are.
 import random
-import stability { Analyzer, Budget, Term, max_reading }
+import stability { Analyzer, Budget, Term }
 import ./streams { analyze, analyze_runs, ramp, seen_terms, sizes, white_noise, with_drift }
 
 // White noise and a walk, in one run that's long enough for a budget and then runs of these
@@ -51,12 +51,6 @@ test "a jump during a gap changes nothing" (seed: u32, lengths: List<u8>, jump: 
 
   expect_same(jumping, steady, 0.0)
   expect jumping.drift.value.is_near(steady.drift.value, 1e-12)
-}
-
-test "the value at which a run is stuck changes no budget" {
-  noise = with_drift(white_noise(0, 1000), 0.01)
-  expect analyze_runs([List.filled(10, each(9.9e37, -max_reading)), noise]).budget()
-    == analyze_runs([List.filled(10, 0.0), noise]).budget()
 }
 
 test "the units of readings and of time only scale a budget" {

@@ -1,5 +1,5 @@
-import stability { Analyzer, BadInterval, BadReading, max_interval, max_reading }
-import ./streams { analyze, nbs_readings, white_noise, with_drift, without_resolutions }
+import stability { Analyzer, BadInterval, BadReading, Point, max_interval, max_reading }
+import ./streams { analyze, analyze_runs, nbs_readings, white_noise, without_resolutions }
 
 test "the Allan deviations of the NBS data are the published ones" {
   points = analyze(nbs_readings, 0.5).allan().points
@@ -16,18 +16,70 @@ test "the Hadamard deviations of the NBS data are the published ones" {
   expect points[1].deviation.is_near(116.7980, 1e-4)
 }
 
-test "steady drift raises the Allan curve, and leaves the Hadamard curve alone" {
-  rate = each(0.37, -250.0)
-  noise = white_noise(3, 1000)
-  steady = analyze(noise).hadamard().points
-  drifting = analyze(with_drift(noise, rate))
+// The textbook definition, which keeps every reading.
+fn plain_curve(runs: [List<F64>], coefficients: [F64]) -> List<Point> {
+  var points = List<Point>(), window = 1
+  loop {
+    var differences = List<F64>(), peak = 0.0
+    for run in runs {
+      averages = List.filled_by(run.size / window, at => {
+        run[at * window..(at + 1) * window].sum() / F64(window)
+      })
 
-  points = drifting.hadamard().points
-  expect points.size == 9
-  for at, point in points { expect point.deviation.is_near(steady[at].deviation, 1e-9) }
+      for start in 0..=averages.size - coefficients.size {
+        var difference = 0.0
+        for at, coefficient in coefficients { difference += coefficient * averages[start + at] }
+        differences.push(difference)
+        for reading in run[start * window..(start + coefficients.size) * window] {
+          peak = max(peak, reading.abs() + (reading - run[0]).abs())
+        }
+      }
+    }
 
-  longest = drifting.allan().points[8]
-  expect longest.deviation.is_near(rate.abs() * longest.tau / F64(2).sqrt(), 0.2)
+    if differences.is_empty() { return points }
+    mean_square = differences.sum(each => each * each) / F64(differences.size)
+    deviation = (mean_square / coefficients.sum(each => each * each)).sqrt()
+    points.push(Point {
+      window,
+      tau: F64(window),
+      deviation,
+      differences: differences.size,
+      resolution: peak.ldexp(-52),
+    })
+
+    window *= 2
+  }
+}
+
+fn expect_same(points: [Point], plain: [Point]) {
+  expect points.size == plain.size
+  for at, point in points {
+    expect point.window == plain[at].window and point.tau == plain[at].tau
+    expect point.differences == plain[at].differences
+    expect point.resolution == plain[at].resolution
+    expect point.deviation.is_near(plain[at].deviation, 1e-11)
+  }
+}
+
+test "both curves match their definitions" (lengths: List<u8>, seed: u32) {
+  runs = List.filled_by(lengths.size, at => {
+    white_noise(Int(seed) + at, lengths[at]).map(noise => noise + F64(at))
+  })
+
+  analyzer = analyze_runs(runs)
+  expect_same(analyzer.allan().points, plain_curve(runs, [1.0, -1.0]))
+  expect_same(analyzer.hadamard().points, plain_curve(runs, [1.0, -2.0, 1.0]))
+}
+
+test "both curves match their definitions after each reading, with no gap at the end" {
+  readings = white_noise(4, 130)
+  var analyzer = Analyzer.new(1.0)
+  for at, reading in readings {
+    analyzer.add(reading)
+    runs = [copy readings[..at + 1]]
+    expect_same(analyzer.allan().points, plain_curve(runs, [1.0, -1.0]))
+    expect_same(analyzer.hadamard().points, plain_curve(runs, [1.0, -2.0, 1.0]))
+  }
 }
 
 test "there's no curve until there are two readings" {

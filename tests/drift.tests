@@ -12,6 +12,20 @@ fn whole_noise(seed: Int, count: Size) -> List<F64> {
   white_noise(seed, count).map(noise => (100.0 * noise).round())
 }
 
+test "steady drift raises the Allan curve, and leaves the Hadamard curve alone" {
+  rate = each(0.37, -250.0)
+  noise = white_noise(3, 1000)
+  steady = analyze(noise).hadamard().points
+  drifting = analyze(with_drift(noise, rate))
+
+  points = drifting.hadamard().points
+  expect points.size == 9
+  for at, point in points { expect point.deviation.is_near(steady[at].deviation, 1e-9) }
+
+  longest = drifting.allan().points[8]
+  expect longest.deviation.is_near(rate.abs() * longest.tau / F64(2).sqrt(), 0.2)
+}
+
 test "where nothing is rounded, drift changes no bit of the Hadamard curve" (runs: List<Run>) {
   steady = runs.map(run => whole_noise(run.seed, run.length))
   moved =

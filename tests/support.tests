@@ -1,6 +1,6 @@
 // How many differences a scale needs before anything is concluded from it.
-import stability { Curve, Stretch }
-import ./streams { analyze, nbs_readings }
+import stability { Curve, Point, Stretch }
+import ./streams { analyze, nbs_readings, white_noise, with_drift }
 
 // Returns a constant stream's two curves, where the third scale has this many differences.
 fn curves_with(differences: Size) -> List<Curve> {
@@ -38,6 +38,13 @@ test "the caller's number decides how far a noise is named" {
     Stretch { from_tau: 1.0, to_tau: last_tau, noise: :quiet },
     Stretch { from_tau: last_tau, to_tau: 256.0, noise: :unclear },
   ]
+}
+
+test "the caller can choose how many differences are enough" {
+  analyzer = analyze(with_drift(white_noise(0, 1024), 1.0 / 64.0))
+  expect analyzer.allan(min_differences: 60).best == :no_rise_yet
+  expect analyzer.allan(min_differences: 10).best is :found(Point { window: 16, .. })
+  expect analyzer.hadamard(min_differences: 500).best == :too_little_data
 }
 
 test "a support of 0 is the same as 1, and a higher one can leave too little data" {
