@@ -1,4 +1,5 @@
-// How much there is of each noise, and the drift rate.
+// How much there is of each noise, and the drift rate. `Analyzer.budget` has the steps that lead to
+// a budget or to a refusal.
 import math { pi }
 import unicode
 import ./curve { scientific }
@@ -6,10 +7,10 @@ import ./fit { Fit, range_sigmas }
 import ./nonnegative { vector_of }
 import ./point { Point }
 import ./term { Term }
-import ./trend { Trend }
+import ./trend { Slope }
 
 // Each noise needs a scale.
-const min_scales = 4
+pub const min_scales = 4
 
 // A term's size, and a range that's meant to hold the truth about 99 times in 100.
 pub data Estimate { value: F64, low: F64, high: F64 }
@@ -102,72 +103,33 @@ pub NoPrediction is Shown {
   }
 }
 
-// Picks the points that a budget can use.
-pub fn usable(points: [Point], min_differences: Int, shortest: F64, longest: F64) -> List<Point>
-    fails NoBudget {
-  if not (0.0 <= shortest <= longest) { fail :bad_times }
+// Fits the noises to these Hadamard points, without asking whether the result is sound. `allan` is
+// the whole Allan curve.
+pub fn draw_up(take points: List<Point>, allan: [Point], slope: Slope) -> Budget {
+  claim identical(result.points, old points)
 
-  used = points.filter(
-    point => point.differences >= min_differences and shortest <= point.tau <= longest
-  )
-  if used.size < min_scales { fail :too_few_scales }
-  used
-}
-
-// `points` are the usable ones, and `allan` is the whole Allan curve. Every run of the trend has to
-// have ended. `standout` is the shortest scale of all where a second difference stands out.
-pub fn draw_up(
-  take points: List<Point>,
-  allan: [Point],
-  standout: Point?,
-  trend: Trend,
-  interval: F64,
-) -> Budget fails NoBudget {
-  spec longest = (old points)[old points.size - 1].window
-
-  claim not (fails :bad_times) and not (fails :too_few_scales)
-  claim if succeeds or fails :mismatch(_) {
-    if standout is some(point) { point.window > longest }
-  }
-
-  claim if fails :stands_out(tau) {
-    standout is some(point) and identical(tau, point.tau) and point.window <= longest
-  }
-
-  claim if succeeds { identical(result.points, old points) }
-  claim if succeeds { result.is_representable() and result.matches_its_points() }
-
+  // The first scale is that of single readings, so it has their interval and their resolution.
   [phase, white, flicker, random_walk, drift] =
-    estimates(points, trend, allan[0].resolution, interval) else never
+    estimates(points, slope, allan[0].resolution, allan[0].tau) else never
   same_scales = allan.filter(point => points.any(used => used.window == point.window))
-  budget = Budget { phase, white, flicker, random_walk, drift, points, allan: same_scales }
-  if not Term.all.all(term => budget.estimate(term).is_finite()) { fail :too_large }
-
-  if standout is some(point) and point.window <= budget.points[budget.points.size - 1].window {
-    fail :stands_out(point.tau)
-  }
-
-  stray = budget.points.first_where(point => not matches(point, budget.hadamard_at(point.tau)))
-  if stray is some(point) { fail :mismatch(point.tau) }
-  budget
+  Budget { phase, white, flicker, random_walk, drift, points, allan: same_scales }
 }
 
 // Returns each term's estimate, in Term's order. `resolution` is that of a single reading.
-fn estimates(points: [Point], trend: Trend, resolution: F64, interval: F64) -> List<Estimate> {
+fn estimates(points: [Point], slope: Slope, resolution: F64, interval: F64) -> List<Estimate> {
   fit = Fit.new(points)
   lows = fit.lows()
   highs = fit.highs()
 
   // A walk that's too small to see can still have most of the slope. Halfway to the most that could
   // be there gives about the right odds in simulations.
-  chance = trend.chance_slope(vector_of(at => (fit.best[at] + highs[at]) / 2.0)) * fit.unit
-  margin = range_sigmas * chance + trend.rounding(resolution)
-  slope = trend.slope()
+  chance = slope.by_chance(vector_of(at => (fit.best[at] + highs[at]) / 2.0)) * fit.unit
+  margin = range_sigmas * chance + slope.rounding(resolution)
 
   Term.all.map(term => {
     at = Int(term)
     (value, low, high) = if term == :drift {
-      (slope, slope - margin, slope + margin)
+      (slope.value, slope.value - margin, slope.value + margin)
     } else {
       (fit.size(fit.best[at]), fit.size(lows[at]), fit.size(highs[at]))
     }
@@ -182,6 +144,19 @@ fn estimates(points: [Point], trend: Trend, resolution: F64, interval: F64) -> L
 
 fn Estimate.is_finite(self) -> Bool {
   @value.is_finite() and @low.is_finite() and @high.is_finite()
+}
+
+internal fn Budget.is_finite(self) -> Bool {
+  claim result == @is_representable()
+
+  Term.all.all(term => @estimate(term).is_finite())
+}
+
+// The shortest point that doesn't match the four noises.
+internal fn Budget.first_mismatch(self) -> Point? {
+  claim (result is none) == @matches_its_points()
+
+  @points.first_where(point => not matches(point, @hadamard_at(point.tau)))
 }
 
 pub fn Budget.estimate(self, term: Term) -> Estimate {

@@ -223,56 +223,69 @@ pub fn Analyzer.budget(
   spec has_bad_times =
     shortest.is_nan() or longest.is_nan() or shortest < 0.0 or longest < 0.0 or shortest > longest
   spec hadamard = @points(:hadamard)
-  spec usable = budget.within(hadamard, min_differences, shortest, longest)
+  spec expected = budget.within(hadamard, min_differences, shortest, longest)
 
   claim (fails :bad_times) == has_bad_times
-  claim (fails :too_few_scales) == (not has_bad_times and usable.size < 4)
-  claim if succeeds { identical(result.points, usable) }
+  claim (fails :too_few_scales) == (not has_bad_times and expected.size < 4)
+  claim if succeeds { identical(result.points, expected) }
   claim if succeeds { result.is_representable() and result.matches_its_points() }
 
   // A second difference that stands out is refused at any scale up to the longest that's used. That
   // comes before a mismatch, and the shortest such scale is named.
   claim if succeeds or fails :mismatch(_) {
     every level, point in hadamard {
-      if @stands_out_at(level, point) { point.window > usable[usable.size - 1].window }
+      if @stands_out_at(level, point) { point.window > expected[expected.size - 1].window }
     }
   }
 
   claim if fails :stands_out(tau) {
     any level, point in hadamard {
       identical(tau, point.tau)
-        and point.window <= usable[usable.size - 1].window
+        and point.window <= expected[expected.size - 1].window
         and @stands_out_at(level, point)
         and every shorter in 0..level { not @stands_out_at(shorter, hadamard[shorter]) }
     }
   }
 
-  points = @points(:hadamard)
-  used = budget.usable(points, min_differences, shortest, longest)
-  prove any point in points { identical(point, used[used.size - 1]) }
+  if not (0.0 <= shortest <= longest) { fail :bad_times }
 
-  // The current run counts as far as it has got.
-  var whole = copy @trend
-  whole.end_run(@run_length())
-  budget.draw_up(used, @points(:allan), @first_standout(points), whole, @interval)
+  points = @points(:hadamard).filter(point => {
+    point.differences >= min_differences and shortest <= point.tau <= longest
+  })
+
+  if points.size < budget.min_scales { fail :too_few_scales }
+
+  last_window = points[points.size - 1].window
+  draft = budget.draw_up(points, @points(:allan), @trend.slope(@run_length()))
+  if not draft.is_finite() { fail :too_large }
+  if @first_standout(last_window) is some(point) { fail :stands_out(point.tau) }
+  if draft.first_mismatch() is some(point) { fail :mismatch(point.tau) }
+  draft
 }
 
-// Returns the first point of the whole Hadamard curve at which a second difference stands out. In
-// one that counts as no noise, that could be a rounding error.
-fn Analyzer.first_standout(self, points: [Point]) -> Point? {
+// Returns the shortest Hadamard point, up to `last_window`, at which a second difference stands
+// out. That may be shorter than any that a budget uses, since the drift rate uses every reading. A
+// point that counts as no noise is passed over, since what stands out there could be rounding.
+fn Analyzer.first_standout(self, last_window: Int) -> Point? {
+  spec hadamard = @points(:hadamard)
+
   claim if result is some(found) {
-    any level, point in points {
+    any level, point in hadamard {
       identical(found, point)
+        and point.window <= last_window
         and @stands_out_at(level, point)
-        and every shorter in 0..level { not @stands_out_at(shorter, points[shorter]) }
+        and every shorter in 0..level { not @stands_out_at(shorter, hadamard[shorter]) }
     }
   } else {
-    every level, point in points { not @stands_out_at(level, point) }
+    every level, point in hadamard {
+      if @stands_out_at(level, point) { point.window > last_window }
+    }
   }
 
-  for level, point in points {
-    invariant every shorter in 0..level { not @stands_out_at(shorter, points[shorter]) }
+  for level, point in @points(:hadamard) {
+    invariant every shorter in 0..level { not @stands_out_at(shorter, hadamard[shorter]) }
 
+    if point.window > last_window { break }
     if not point.is_quiet() and @scales[level].second.has_standout() { return point }
   }
 

@@ -28,6 +28,15 @@ pub type Trend {
   spread: Vector = [0.0; 4],
 }
 
+pub type Slope {
+  // The change from one reading to the next. It's NaN until some run has had two readings.
+  pub readonly value: F64,
+
+  // These are as in a Trend, for all of the runs.
+  span: F64,
+  spread: Vector,
+}
+
 // The sum of the latest readings, and the sum of the values that it has had.
 type Batch { sum: F64 = 0.0, sum_of_sums: F64 = 0.0 }
 
@@ -91,16 +100,23 @@ pub fn Trend.end_run(edit self, length: Int) {
   @spread[3] += 0.2 * span * (count * count + 1.0)
 }
 
-// The change from one reading to the next. Every run has to have ended, and one has to have had two
-// readings.
-pub fn Trend.slope(self) -> F64 { @rise.total / @span.total / @gain }
+// The slope so far. The current run has `run_length` readings, and counts as far as it has got.
+pub fn Trend.slope(self, run_length: Int) -> Slope {
+  var ended = copy self
+  ended.end_run(run_length)
+  Slope {
+    value: ended.rise.total / ended.span.total / ended.gain,
+    span: ended.span.total,
+    spread: ended.spread,
+  }
+}
 
 // The standard deviation of the slope that noises have by chance, given the squares of their sizes.
-pub fn Trend.chance_slope(self, noises: Vector) -> F64 { dot(@spread, noises).sqrt() / @span.total }
+pub fn Slope.by_chance(self, noises: Vector) -> F64 { dot(@spread, noises).sqrt() / @span }
 
 // About how far rounding can move the slope, if it can move a reading by `resolution`. That's 12
 // times the resolution over the length of a run, which leaves room for the rounding of the sums.
-pub fn Trend.rounding(self, resolution: F64) -> F64 { resolution * (@spread[0] / @span.total) }
+pub fn Slope.rounding(self, resolution: F64) -> F64 { resolution * (@spread[0] / @span) }
 
 // Whether nothing is kept of the earlier readings but the totals.
 pub spec fn Trend.has_only_totals(self) -> Bool {

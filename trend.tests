@@ -1,13 +1,15 @@
 import random
 
-fn trend_of(runs: [List<F64>]) -> Trend {
-  var trend = Trend.new()
+// Leaves the last run open.
+fn slope_of(runs: [List<F64>]) -> Slope {
+  var trend = Trend.new(), length = 0
   for run in runs {
+    trend.end_run(length)
     for earlier, reading in run { trend.add(reading, earlier) }
-    trend.end_run(run.size)
+    length = run.size
   }
 
-  trend
+  trend.slope(length)
 }
 
 // The textbook formula, which measures each run's readings and positions from their means.
@@ -34,17 +36,17 @@ test "the slope is the textbook one, in any unit" (lengths: List<u8>, seed: u32)
   })
 
   for unit in [1.0, 1e-300, 1e296] {
-    slope = trend_of(runs.map(run => run.map(reading => reading * unit))).slope()
+    slope = slope_of(runs.map(run => run.map(reading => reading * unit))).value
     expect (slope / unit).is_near(plain_slope(runs), 1e-12)
   }
 }
 
 test "a longer run counts for more, and a lone reading for nothing" {
-  expect trend_of([[0.0, 1.0, 2.0], [], [1e9], [7.0, 3.0]]).slope() == 0.0
+  expect slope_of([[0.0, 1.0, 2.0], [], [1e9], [7.0, 3.0]]).value == 0.0
 }
 
 test "the largest readings don't overflow" {
-  expect (trend_of([List.filled_by(100_000, at => 2e295 * F64(at))]).slope() / 2e295).is_near(
+  expect (slope_of([List.filled_by(100_000, at => 2e295 * F64(at))]).value / 2e295).is_near(
     1.0,
     1e-15,
   )
@@ -53,7 +55,7 @@ test "the largest readings don't overflow" {
 test "rounding doesn't build up, over one long run or many short ones" {
   length = each(3, 300_000)
   run = List.filled_by(length, at => 0.1 * F64(at))
-  expect trend_of(List.filled(300_000 / length, run)).slope().is_near(0.1, 1e-16)
+  expect slope_of(List.filled(300_000 / length, run)).value.is_near(0.1, 1e-16)
 }
 
 // The slope is linear in the readings, so its variance is the sum of the squared slopes that each
@@ -73,13 +75,13 @@ fn chance_slope_from(lengths: [Size], effect: fn(Int, Int) -> F64) -> F64 {
 
 test "the slope by chance is exact for phase noise, white noise and a walk" {
   lengths: List<Size> = [each(2, 3, 40), 0, 1, each(0, 25)]
-  trend = trend_of(lengths.map(length => List.filled(length, 0.0)))
+  slope = slope_of(lengths.map(length => List.filled(length, 0.0)))
   phase = chance_slope_from(lengths, (kick, at) => F64(Int(kick == at + 1) - Int(kick == at)))
   white = chance_slope_from(lengths, (kick, at) => F64(Int(kick == at)))
   walk = chance_slope_from(lengths, (kick, at) => F64(Int(kick <= at)))
-  expect trend.chance_slope([1.0, 0.0, 0.0, 0.0]).is_near(phase, 1e-12)
-  expect trend.chance_slope([0.0, 1.0, 0.0, 0.0]).is_near(white, 1e-12)
-  expect trend.chance_slope([0.0, 0.0, 0.0, 1.0]).is_near(walk, 1e-12)
+  expect slope.by_chance([1.0, 0.0, 0.0, 0.0]).is_near(phase, 1e-12)
+  expect slope.by_chance([0.0, 1.0, 0.0, 0.0]).is_near(white, 1e-12)
+  expect slope.by_chance([0.0, 0.0, 0.0, 1.0]).is_near(walk, 1e-12)
 }
 
 test "the slope by chance of flicker noise is that of its spectrum" {
@@ -93,6 +95,6 @@ test "the slope by chance of flicker noise is that of its spectrum" {
     }
   }
 
-  chance = trend_of([List.filled(100, 0.0)]).chance_slope([0.0, 0.0, 1.0, 0.0])
+  chance = slope_of([List.filled(100, 0.0)]).by_chance([0.0, 0.0, 1.0, 0.0])
   expect (chance / variance.sqrt()).is_near(1.0, 0.01)
 }
