@@ -3,7 +3,7 @@ import unicode
 import ./best { Best, find_best }
 import ./noise { Stretch, find_stretches }
 import ./point { Point }
-import ./scale { Statistic }
+import ./statistic { Statistic }
 
 pub data Curve {
   // Each scale that has at least one difference, shortest first.

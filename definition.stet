@@ -3,20 +3,20 @@
 import ./squares { root_mean_square }
 
 pub spec fn allan_deviation(runs: [List<F64>], level: Int) -> F64 {
-  root_mean_square(first_differences(runs, level), 2.0)
+  root_mean_square(allan_differences(runs, level), 2.0)
 }
 
 pub spec fn hadamard_deviation(runs: [List<F64>], level: Int) -> F64 {
-  root_mean_square(second_differences(runs, level), 6.0)
+  root_mean_square(hadamard_differences(runs, level), 6.0)
 }
 
 // The differences between neighboring averages of 2^level readings. Each lies within one run.
-pub spec fn first_differences(runs: [List<F64>], level: Int) -> [F64] {
+pub spec fn allan_differences(runs: [List<F64>], level: Int) -> [F64] {
   runs.flat_map(run => steps(averages(run, level)))
 }
 
-// The differences between neighboring first differences, again within one run.
-pub spec fn second_differences(runs: [List<F64>], level: Int) -> [F64] {
+// The differences between neighboring Allan differences, again within one run.
+pub spec fn hadamard_differences(runs: [List<F64>], level: Int) -> [F64] {
   runs.flat_map(run => steps(steps(averages(run, level))))
 }
 

@@ -1,6 +1,6 @@
 // Names the likely noise along a curve, from its slope on a log-log plot.
 import ./point { Point }
-import ./scale { Statistic }
+import ./statistic { Statistic }
 
 pub table Noise | slope: F64? | description: Str {
   // White phase noise, flicker phase noise and quantization, which all have about the same slope.

@@ -1,14 +1,8 @@
 // What is kept for one averaging time.
-import ./definition { averages, first_differences, second_differences, steps }
+import ./definition { allan_differences, averages, hadamard_differences, steps }
 import ./resolution { Average, Resolution }
 import ./squares { Squares }
-
-// The weight is the sum of the squares of a difference's coefficients, which are (1, -1) or
-// (1, -2, 1). Dividing by it makes both deviations equal the standard deviation for white noise.
-pub table Statistic | weight: F64 {
-  allan             | 2.0
-  hadamard          | 6.0
-}
+import ./statistic { Statistic }
 
 type Count = Int where it >= 0
 
@@ -20,14 +14,21 @@ pub type Scale {
   // The latest average minus the one before it.
   latest_step: F64 = 0.0,
 
-  // The differences between neighboring averages, and the differences between those.
-  pub readonly first: Squares = Squares.new(),
-  pub readonly second: Squares = Squares.new(),
+  // The Allan differences are those steps, and the Hadamard ones are the steps between them.
+  pub readonly allan: Tally = Tally {},
+  pub readonly hadamard: Tally = Tally {},
+}
 
-  // Each covers the rounding behind any of those differences. A difference of zero counts too,
-  // since rounding may be what made it zero.
-  first_resolution: Resolution = Resolution.new(),
-  second_resolution: Resolution = Resolution.new(),
+// One curve's differences at one scale, from every run.
+pub type Tally {
+  pub readonly squares: Squares = Squares.new(),
+  pub readonly resolution: Resolution = Resolution.new(),
+}
+
+// Even a difference of zero covers its run's resolution, since rounding may be what made it zero.
+fn Tally.add(edit self, difference: F64, run: Resolution) {
+  @squares.add(difference)
+  @resolution.cover(run)
 }
 
 pub fn Scale.new() -> Scale { Scale {} }
@@ -37,8 +38,8 @@ pub fn Scale.new() -> Scale { Scale {} }
 // resolution.
 pub fn Scale.add(edit self, average: Average, level: Int, edit run: Resolution) -> Average? {
   claim @is_after(old self, average.value)
-  claim @first.count == old @first.count + Int(@averages > 1)
-  claim @second.count == old @second.count + Int(@averages > 2)
+  claim @allan.squares.count == old @allan.squares.count + Int(@averages > 1)
+  claim @hadamard.squares.count == old @hadamard.squares.count + Int(@averages > 2)
   claim (result is not none) == (@averages % 2 == 0)
   claim if result is some(mean) {
     identical(mean.value, (old @latest.value + average.value) / 2.0)
@@ -62,16 +63,8 @@ pub fn Scale.add(edit self, average: Average, level: Int, edit run: Resolution) 
 // Takes each difference that ends at this average, which then becomes the latest.
 fn Scale.record(edit self, average: Average, run: Resolution) {
   step = average.value - @latest.value
-  if @averages >= 1 {
-    @first.add(step)
-    @first_resolution.cover(run)
-  }
-
-  if @averages >= 2 {
-    @second.add(step - @latest_step)
-    @second_resolution.cover(run)
-  }
-
+  if @averages >= 1 { @allan.add(step, run) }
+  if @averages >= 2 { @hadamard.add(step - @latest_step, run) }
   @latest = average
   @latest_step = step
   @averages += 1
@@ -84,70 +77,61 @@ pub fn Scale.restart(edit self) {
   @latest_step = 0.0
 }
 
-pub fn Scale.resolution(self, statistic: Statistic) -> F64 {
+pub fn Scale.tally(self, statistic: Statistic) -> read Tally {
   match statistic {
-    :allan => @first_resolution.size()
-    :hadamard => @second_resolution.size()
-  }
-}
-
-pub fn Scale.squares(self, statistic: Statistic) -> Squares {
-  match statistic {
-    :allan => @first
-    :hadamard => @second
+    :allan => @allan
+    :hadamard => @hadamard
   }
 }
 
 // Whether this is `earlier` with one more average, and with each difference that ends at it.
 pub spec fn Scale.is_after(self, earlier: Scale, average: F64) -> Bool {
   step = average - earlier.latest.value
-  has_first = if @averages > 1 {
-    @first.is_after(earlier.first, step)
+  has_allan = if @averages > 1 {
+    @allan.squares.is_after(earlier.allan.squares, step)
   } else {
-    identical(@first, earlier.first)
+    identical(@allan.squares, earlier.allan.squares)
   }
 
-  has_second = if @averages > 2 {
-    @second.is_after(earlier.second, step - earlier.latest_step)
+  has_hadamard = if @averages > 2 {
+    @hadamard.squares.is_after(earlier.hadamard.squares, step - earlier.latest_step)
   } else {
-    identical(@second, earlier.second)
+    identical(@hadamard.squares, earlier.hadamard.squares)
   }
 
   @averages == earlier.averages + 1
     and identical(@latest.value, average)
     and identical(@latest_step, step)
-    and has_first
-    and has_second
+    and has_allan
+    and has_hadamard
 }
 
 // Whether this is what the scale at `level` should hold, partway through `run`.
 pub spec fn Scale.follows(self, level: Int, past_runs: [List<F64>], run: [F64]) -> Bool {
   @has_taken(
     averages(run, level),
-    first_differences(past_runs, level),
-    second_differences(past_runs, level),
+    allan_differences(past_runs, level),
+    hadamard_differences(past_runs, level),
   )
 }
 
 // Whether it has taken these averages since the last gap, and these differences before it.
-pub spec fn Scale.has_taken(self, values: [F64], first: [F64], second: [F64]) -> Bool {
+pub spec fn Scale.has_taken(self, values: [F64], allan: [F64], hadamard: [F64]) -> Bool {
   @averages == values.size
     and (values.size < 1 or identical(@latest.value, values[values.size - 1]))
     and (values.size < 2 or identical(@latest_step, steps(values)[values.size - 2]))
-    and @first.holds(first + steps(values))
-    and @second.holds(second + steps(steps(values)))
+    and @allan.squares.holds(allan + steps(values))
+    and @hadamard.squares.holds(hadamard + steps(steps(values)))
 }
 
 pub spec fn Scale.has_only_totals_of(self, other: Scale) -> Bool {
-  identical(self, Scale {
-    first: other.first,
-    second: other.second,
-    first_resolution: other.first_resolution,
-    second_resolution: other.second_resolution,
-  })
+  identical(self, Scale { allan: other.allan, hadamard: other.hadamard })
 }
 
 // Whether every average so far was zero.
 pub spec fn Scale.is_zero(self) -> Bool {
-  @latest.value == 0.0 and @latest_step == 0.0 and @first.is_zero() and @second.is_zero()
+  @latest.value == 0.0
+    and @latest_step == 0.0
+    and @allan.squares.is_zero()
+    and @hadamard.squares.is_zero()
 }

@@ -9,14 +9,15 @@ import ./best
 import ./budget
 import ./curve
 import ./definition {
-  allan_deviation, averages, first_differences, hadamard_deviation, pair_means, second_differences,
-  steps,
+  allan_deviation, allan_differences, averages, hadamard_deviation, hadamard_differences,
+  pair_means, steps,
 }
 import ./noise
 import ./point
 import ./resolution { Resolution }
-import ./scale { Scale, Statistic }
+import ./scale { Scale }
 import ./squares { one_stands_out }
+import ./statistic { Statistic }
 import ./term
 import ./time_errors
 import ./trend { Trend }
@@ -177,7 +178,7 @@ pub fn Analyzer.run_length(self) -> Int {
 // but no conclusion is drawn from them.
 pub fn Analyzer.allan(self, min_differences: Size = default_min_differences) -> Curve {
   claim has_doubling_times(result.points, @interval)
-  claim reports_exact_counts(result.points, @runs(), 1)
+  claim reports_exact_counts(result.points, @runs(), Statistic.allan.order)
   claim every level, point in result.points {
     identical(point.deviation, allan_deviation(@readings(), level))
   }
@@ -196,7 +197,7 @@ pub fn Analyzer.allan(self, min_differences: Size = default_min_differences) -> 
 // Returns the Hadamard deviation so far. It uses second differences, so it ignores steady drift.
 pub fn Analyzer.hadamard(self, min_differences: Size = default_min_differences) -> Curve {
   claim has_doubling_times(result.points, @interval)
-  claim reports_exact_counts(result.points, @runs(), 2)
+  claim reports_exact_counts(result.points, @runs(), Statistic.hadamard.order)
   claim every level, point in result.points {
     identical(point.deviation, hadamard_deviation(@readings(), level))
   }
@@ -286,14 +287,14 @@ fn Analyzer.first_standout(self, last_window: Int) -> Point? {
     invariant every shorter in 0..level { not @stands_out_at(shorter, hadamard[shorter]) }
 
     if point.window > last_window { break }
-    if not point.is_quiet() and @scales[level].second.has_standout() { return point }
+    if not point.is_quiet() and @scales[level].hadamard.squares.has_standout() { return point }
   }
 
   none
 }
 
 fn Analyzer.points(self, statistic: Statistic) -> List<Point> {
-  spec order = if statistic == :allan { 1 } else { 2 }
+  spec order = statistic.order
 
   claim has_doubling_times(result, @interval)
   claim reports_exact_counts(result, @runs(), order)
@@ -317,16 +318,16 @@ fn Analyzer.points(self, statistic: Statistic) -> List<Point> {
 
     proof longer_windows_fit_less(@runs(), 1 << level, order)
     proof differences_fill_the_runs(@readings(), level)
-    squares = scale.squares(statistic)
-    prove squares.count == differences_within(@runs(), 1 << level, order)
-    if squares.count == 0 { continue }
+    tally = scale.tally(statistic)
+    prove tally.squares.count == differences_within(@runs(), 1 << level, order)
+    if tally.squares.count == 0 { continue }
     window = 1 << level
     points.push(Point {
       window,
       tau: F64(window) * @interval,
-      deviation: squares.root_mean(statistic.weight),
-      differences: squares.count,
-      resolution: scale.resolution(statistic),
+      deviation: tally.squares.root_mean(statistic.weight),
+      differences: tally.squares.count,
+      resolution: tally.resolution.size(),
     })
   }
 
@@ -362,11 +363,11 @@ pub spec fn Analyzer.is_constant_at(self, value: F64) -> Bool {
 
 // Whether a second difference stands out at this scale, unless its point counts as no noise.
 pub spec fn Analyzer.stands_out_at(self, level: Int, point: Point) -> Bool {
-  point.deviation > point.resolution and one_stands_out(second_differences(@readings(), level))
+  point.deviation > point.resolution and one_stands_out(hadamard_differences(@readings(), level))
 }
 
-// How many differences fit inside these runs. A first difference, of order 1, needs two whole
-// windows in a row, and a second difference needs three.
+// How many differences fit inside these runs. An Allan difference, of order 1, needs two whole
+// windows in a row, and a Hadamard difference, of order 2, needs three.
 pub spec fn differences_within(runs: [Int], window: Int, order: Int) -> Int {
   if window < 1 { 0 } else { runs.sum(length => max(0, length / window - order)) }
 }

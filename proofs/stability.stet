@@ -6,8 +6,10 @@ proof fn differences_fill_the_runs(runs: [List<F64>], level: Int) {
 
   spec lengths = runs.map(run => run.size)
 
-  claim first_differences(runs, level).size == differences_within(lengths, 1 << level, 1)
-  claim second_differences(runs, level).size == differences_within(lengths, 1 << level, 2)
+  claim allan_differences(runs, level).size
+    == differences_within(lengths, 1 << level, Statistic.allan.order)
+  claim hadamard_differences(runs, level).size
+    == differences_within(lengths, 1 << level, Statistic.hadamard.order)
 
   if runs.size > 0 { differences_fill_the_runs(runs[..runs.size - 1], level) }
 }
@@ -30,12 +32,12 @@ proof fn takes_one_more(
   after: Scale,
   values: [F64],
   next: F64,
-  first: [F64],
-  second: [F64],
+  allan: [F64],
+  hadamard: [F64],
 ) {
-  require before.has_taken(values, first, second), after.is_after(before, next)
+  require before.has_taken(values, allan, hadamard), after.is_after(before, next)
 
-  claim after.has_taken(values + [next], first, second)
+  claim after.has_taken(values + [next], allan, hadamard)
 
   if values.size > 0 { one_more_step(steps(values), next - values[values.size - 1]) }
 }
@@ -77,8 +79,8 @@ proof fn passes_on_the_mean(
     }
   }
 
-  first = first_differences(past_runs, level)
-  second = second_differences(past_runs, level)
-  takes_one_more(before, after, averages(earlier, level), average, first, second)
+  allan = allan_differences(past_runs, level)
+  hadamard = hadamard_differences(past_runs, level)
+  takes_one_more(before, after, averages(earlier, level), average, allan, hadamard)
   one_more_to_pair(averages(earlier, level), average)
 }
