@@ -3,8 +3,8 @@
 import math { pi }
 import unicode
 import ./curve { scientific }
-import ./fit { Fit, range_sigmas }
-import ./nonnegative { vector_of }
+import ./fit { Fit, Ranges, range_sigmas }
+import ./noise_terms { halfway, per_noise }
 import ./point { Point }
 import ./term { Term }
 import ./trend { Slope }
@@ -109,37 +109,43 @@ pub fn draw_up(take points: List<Point>, allan: [Point], slope: Slope) -> Budget
   claim identical(result.points, old points)
 
   // The first scale is that of single readings, so it has their interval and their resolution.
-  [phase, white, flicker, random_walk, drift] =
-    estimates(points, slope, allan[0].resolution, allan[0].tau) else never
-  same_scales = allan.filter(point => points.any(used => used.window == point.window))
-  Budget { phase, white, flicker, random_walk, drift, points, allan: same_scales }
-}
+  (interval, resolution) = (allan[0].tau, allan[0].resolution)
 
-// Returns each term's estimate, in Term's order. `resolution` is that of a single reading.
-fn estimates(points: [Point], slope: Slope, resolution: F64, interval: F64) -> List<Estimate> {
   fit = Fit.new(points)
-  lows = fit.lows()
-  highs = fit.highs()
+  Ranges { lows, highs } = fit.ranges()
+  noises = per_noise(noise => {
+    Estimate {
+      value: fit.size(fit.best.of(noise)),
+      low: fit.size(lows.of(noise)),
+      high: fit.size(highs.of(noise)),
+    }.in_seconds(noise, interval)
+  })
 
   // A walk that's too small to see can still have most of the slope. Halfway to the most that could
   // be there gives about the right odds in simulations.
-  chance = slope.by_chance(vector_of(at => (fit.best[at] + highs[at]) / 2.0)) * fit.unit
+  chance = slope.by_chance(halfway(fit.best, highs)) * fit.unit
   margin = range_sigmas * chance + slope.rounding(resolution)
+  drift = Estimate { value: slope.value, low: slope.value - margin, high: slope.value + margin }
 
-  Term.all.map(term => {
-    at = Int(term)
-    (value, low, high) = if term == :drift {
-      (slope.value, slope.value - margin, slope.value + margin)
-    } else {
-      (fit.size(fit.best[at]), fit.size(lows[at]), fit.size(highs[at]))
-    }
+  same_scales = allan.filter(point => points.any(used => used.window == point.window))
+  Budget {
+    phase: noises.phase,
+    white: noises.white,
+    flicker: noises.flicker,
+    random_walk: noises.random_walk,
+    drift: drift.in_seconds(:drift, interval),
+    points,
+    allan: same_scales,
+  }
+}
 
-    Estimate {
-      value: term.in_seconds(value, interval),
-      low: term.in_seconds(low, interval),
-      high: term.in_seconds(high, interval),
-    }
-  })
+// Converts a term's estimate whose time is counted in readings.
+fn Estimate.in_seconds(self, term: Term, interval: F64) -> Estimate {
+  Estimate {
+    value: term.in_seconds(@value, interval),
+    low: term.in_seconds(@low, interval),
+    high: term.in_seconds(@high, interval),
+  }
 }
 
 fn Estimate.is_finite(self) -> Bool {

@@ -1,17 +1,22 @@
 // Fits the four noises to a second-difference curve, by maximum likelihood.
 //
-// A Vector here holds the squares of Q, N, B and K, in that order. Time is counted in readings and
-// values in the fit's own `unit`, so that no square overflows or vanishes.
-import ./nonnegative { Equation, Vector, dot, vector_of }
+// The amount of a noise here is the square of its size. Time is counted in readings and values in
+// the fit's own `unit`, so that no square overflows or vanishes.
+import ./noise_terms {
+  NoiseTerm, Variances, from_vector, halfway, per_noise, to_vector, total_variance,
+}
+import ./nonnegative { Equation }
 import ./point { Point }
-import ./term
 
-pub type Fit { pub readonly unit: F64, rows: List<Row>, pub readonly best: Vector }
+pub type Fit { pub readonly unit: F64, rows: List<Row>, pub readonly best: Variances }
+
+// The least and the most of each noise that the curve allows, whatever the others have to be.
+pub data Ranges { lows: Variances, highs: Variances }
 
 // One point, whose variance is taken to follow a chi-squared distribution.
 type Row {
   // The variance that one unit of each noise gives here.
-  response: Vector,
+  response: Variances,
 
   // The square of the resolution. It's added to both the measured and the expected variance, so
   // that anything well below it makes no difference.
@@ -70,36 +75,33 @@ fn Fit.with_slack(points: [Point], slack: F64) -> Fit {
 
   // The first error bars are those of the loudest point. With each point's own, one that's zero
   // would hold every noise at zero.
-  start = nonnegative.solve(rows.map(row => row.equation(max(row.measured, 1.0))))
+  start = from_vector(nonnegative.solve(rows.map(row => row.equation(max(row.measured, 1.0)))))
   Fit { unit, rows, best: descend(rows, start) }
 }
 
 // Turns one of the fit's squares into a size in the readings' own unit.
 pub fn Fit.size(self, square: F64) -> F64 { square.sqrt() * @unit }
 
-// The least of each noise that the curve allows, whatever the others have to be.
-pub fn Fit.lows(self) -> Vector {
-  var lows = vector_of(at => if @allows(at, 0.0) { 0.0 } else { @limit(at, 0.0) })
+pub fn Fit.ranges(self) -> Ranges {
+  highs = per_noise(noise => @highest(noise))
+  var lows = per_noise(noise => if @allows(noise, 0.0) { 0.0 } else { @limit(noise, 0.0) })
 
   // A walk that steps once a reading has the curve of a smooth one plus this much white noise.
-  lows[1] = max(lows[1] - @highest(3) / 6.0, 0.0)
-  lows
+  lows.white = max(lows.white - highs.random_walk / 6.0, 0.0)
+  Ranges { lows, highs }
 }
 
-// The most of each.
-pub fn Fit.highs(self) -> Vector { vector_of(at => @highest(at)) }
-
-fn Fit.highest(self, noise: Int) -> F64 {
+fn Fit.highest(self, noise: NoiseTerm) -> F64 {
   // Start with enough to double the variance somewhere.
-  extra = @rows.map(row => row.expected(@best) / row.response[noise]).min() else never
-  var beyond = @best[noise] + extra
+  extra = @rows.map(row => row.expected(@best) / row.response.of(noise)).min() else never
+  var beyond = @best.of(noise) + extra
   while @allows(noise, beyond) { beyond *= 2.0 }
   @limit(noise, beyond)
 }
 
 // Finds where a noise stops being allowed, between its estimate and an amount that isn't.
-fn Fit.limit(self, noise: Int, beyond: F64) -> F64 {
-  var inside = @best[noise], outside = beyond
+fn Fit.limit(self, noise: NoiseTerm, beyond: F64) -> F64 {
+  var inside = @best.of(noise), outside = beyond
   for _ in 0..bisections {
     middle = (inside + outside) / 2.0
     if @allows(noise, middle) { inside = middle } else { outside = middle }
@@ -110,7 +112,7 @@ fn Fit.limit(self, noise: Int, beyond: F64) -> F64 {
 
 // Whether the curve is nearly as likely with this amount of one noise, once the others are
 // refitted. So a noise that another could stand in for is allowed to be zero.
-fn Fit.allows(self, noise: Int, amount: F64) -> Bool {
+fn Fit.allows(self, noise: NoiseTerm, amount: F64) -> Bool {
   rows = @rows.map(row => row.holding(noise, amount))
   deviance(rows, descend(rows, @best)) <= deviance(@rows, @best) + range_sigmas * range_sigmas
 }
@@ -130,16 +132,14 @@ fn Row.new(point: Point, unit: F64, slack: F64) -> Row {
   Row { response: response(F64(point.window)), floor, measured, degrees_of_freedom: 1.0 / spread }
 }
 
-fn response(window: F64) -> Vector {
-  vector_of(at => term.noises[at].hadamard(1.0, window).powi(2))
-}
+fn response(window: F64) -> Variances { per_noise(noise => noise.hadamard(1.0, window).powi(2)) }
 
-fn Row.expected(self, noises: Vector) -> F64 { dot(@response, noises) + @floor }
+fn Row.expected(self, noises: Variances) -> F64 { total_variance(@response, noises) + @floor }
 
 // Makes one noise part of the floor, so that a fit can't change it.
-fn Row.holding(take self, noise: Int, amount: F64) -> Row {
-  @floor += @response[noise] * amount
-  @response[noise] = 0.0
+fn Row.holding(take self, noise: NoiseTerm, amount: F64) -> Row {
+  @floor += @response.of(noise) * amount
+  @response.of(noise) = 0.0
   self
 }
 
@@ -147,13 +147,13 @@ fn Row.holding(take self, noise: Int, amount: F64) -> Row {
 fn Row.equation(self, expected: F64) -> Equation {
   weight = @degrees_of_freedom.sqrt() / expected
   Equation {
-    coefficients: vector_of(at => @response[at] * weight),
+    coefficients: to_vector(per_noise(noise => @response.of(noise) * weight)),
     target: (@measured - @floor) * weight,
   }
 }
 
 // Twice the log of how much less likely the points are with these noises than with a perfect fit.
-fn deviance(rows: [Row], noises: Vector) -> F64 {
+fn deviance(rows: [Row], noises: Variances) -> F64 {
   rows.sum(row => {
     ratio = row.measured / row.expected(noises)
     row.degrees_of_freedom * (ratio - 1.0 - ratio.ln())
@@ -161,10 +161,10 @@ fn deviance(rows: [Row], noises: Vector) -> F64 {
 }
 
 // Solves again with the error bars that the last answer implies, until that gains nothing.
-fn descend(rows: [Row], start: Vector) -> Vector {
+fn descend(rows: [Row], start: Variances) -> Variances {
   var noises = start
   for _ in 0..max_steps {
-    goal = nonnegative.solve(rows.map(row => row.equation(row.expected(noises))))
+    goal = from_vector(nonnegative.solve(rows.map(row => row.equation(row.expected(noises)))))
     noises = step_toward(rows, noises, goal) else break
   }
 
@@ -172,14 +172,14 @@ fn descend(rows: [Row], start: Vector) -> Vector {
 }
 
 // Goes as much of the way as lowers the deviance, since a whole step can overshoot.
-fn step_toward(rows: [Row], from: Vector, goal: Vector) -> Vector? {
+fn step_toward(rows: [Row], from: Variances, goal: Variances) -> Variances? {
   before = deviance(rows, from)
   var next = goal
   for _ in 0..max_halvings {
     gain = before - deviance(rows, next)
     if gain.abs() < least_gain { return none }
     if gain > 0.0 { return next }
-    for at in 0..4 { next[at] = (next[at] + from[at]) / 2.0 }
+    next = halfway(next, from)
   }
 
   none

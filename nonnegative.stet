@@ -5,8 +5,6 @@ pub type Vector = [F64; 4]
 // Says that the unknowns, each times its coefficient, should add up to the target.
 pub data Equation { coefficients: Vector, target: F64 }
 
-pub fn vector_of(item: fn(Int) -> F64) -> Vector { [item(0), item(1), item(2), item(3)] }
-
 pub fn dot(a: Vector, b: Vector) -> F64 { a[0] * b[0] + a[1] * b[1] + a[2] * b[2] + a[3] * b[3] }
 
 // Returns the unknowns with the least sum of squared errors. One that has no effect is zero.

@@ -10,9 +10,6 @@ pub table Term | symbol: Str | unit: Str | description: Str {
   drift        | "R"         | "u/s"     | "drift rate"
 }
 
-// The terms other than drift.
-pub const noises: [Term; 4] = [:phase, :white, :flicker, :random_walk]
-
 // The Allan deviation that this term alone gives at an averaging time.
 internal fn Term.allan(self, size: F64, tau: F64) -> F64 {
   @at_time(size, tau) * allan_variance(self).sqrt()

@@ -1,6 +1,6 @@
 // The least-squares slope of a stream, with a separate offset for each run between gaps.
 import math { pi }
-import ./nonnegative { Vector, dot }
+import ./noise_terms { Variances, per_noise, total_variance }
 
 // Readings are gathered in plain sums, and join the careful ones this many at a time. Doing that
 // for each reading made adding one a fifth slower.
@@ -25,7 +25,11 @@ pub type Trend {
 
   // The variance that one unit each of Q, N, B and K gives `rise`, with time counted in readings.
   // This too is for the runs that have ended.
-  spread: Vector = [0.0; 4],
+  spread: Variances = per_noise(_ => 0.0),
+
+  // How far rounding can move `rise`, for each unit that it can move a reading. Again, that's for
+  // the runs that have ended.
+  leverage: F64 = 0.0,
 }
 
 pub type Slope {
@@ -34,7 +38,8 @@ pub type Slope {
 
   // These are as in a Trend, for all of the runs.
   span: F64,
-  spread: Vector,
+  spread: Variances,
+  leverage: F64,
 }
 
 // The sum of the latest readings, and the sum of the values that it has had.
@@ -94,10 +99,16 @@ pub fn Trend.end_run(edit self, length: Int) {
   @span.add(span)
 
   // Flicker's is the limit for a long run, and the others are exact.
-  @spread[0] += 2.0 * (count * count - 1.0)
-  @spread[1] += 2.0 * span
-  @spread[2] += 1.5 / pi * span * count
-  @spread[3] += 0.2 * span * (count * count + 1.0)
+  @spread.phase += 2.0 * (count * count - 1.0)
+  @spread.white += 2.0 * span
+  @spread.flicker += 1.5 / pi * span * count
+  @spread.random_walk += 0.2 * span * (count * count + 1.0)
+
+  // `rise` takes in each reading once for each earlier one, and takes it out once for each later
+  // one. So rounding moves it by at most count² / 2 times as much as a reading. This is three to
+  // four times that, which leaves room for the rounding of the sums. It's only by chance that phase
+  // noise's spread has the same formula.
+  @leverage += 2.0 * (count * count - 1.0)
 }
 
 // The slope so far. The current run has `run_length` readings, and counts as far as it has got.
@@ -108,17 +119,26 @@ pub fn Trend.slope(self, run_length: Int) -> Slope {
     value: ended.rise.total / ended.span.total / ended.gain,
     span: ended.span.total,
     spread: ended.spread,
+    leverage: ended.leverage,
   }
 }
 
 // The standard deviation of the slope that noises have by chance, given the squares of their sizes.
-pub fn Slope.by_chance(self, noises: Vector) -> F64 { dot(@spread, noises).sqrt() / @span }
+pub fn Slope.by_chance(self, noises: Variances) -> F64 {
+  total_variance(@spread, noises).sqrt() / @span
+}
 
 // About how far rounding can move the slope, if it can move a reading by `resolution`. That's 12
-// times the resolution over the length of a run, which leaves room for the rounding of the sums.
-pub fn Slope.rounding(self, resolution: F64) -> F64 { resolution * (@spread[0] / @span) }
+// times the resolution over the length of a run.
+pub fn Slope.rounding(self, resolution: F64) -> F64 { resolution * (@leverage / @span) }
 
 // Whether nothing is kept of the earlier readings but the totals.
 pub spec fn Trend.has_only_totals(self) -> Bool {
-  identical(self, Trend { gain: @gain, rise: @rise, span: @span, spread: @spread })
+  identical(self, Trend {
+    gain: @gain,
+    rise: @rise,
+    span: @span,
+    spread: @spread,
+    leverage: @leverage,
+  })
 }

@@ -1,4 +1,5 @@
 import random
+import ./noise_terms { NoiseTerm }
 
 // Leaves the last run open.
 fn slope_of(runs: [List<F64>]) -> Slope {
@@ -73,15 +74,20 @@ fn chance_slope_from(lengths: [Size], effect: fn(Int, Int) -> F64) -> F64 {
   variance.sqrt()
 }
 
+// This noise at a size of 1, and none of the others.
+fn only(noise: NoiseTerm) -> Variances {
+  per_noise(other => if other == noise { 1.0 } else { 0.0 })
+}
+
 test "the slope by chance is exact for phase noise, white noise and a walk" {
   lengths: List<Size> = [each(2, 3, 40), 0, 1, each(0, 25)]
   slope = slope_of(lengths.map(length => List.filled(length, 0.0)))
   phase = chance_slope_from(lengths, (kick, at) => F64(Int(kick == at + 1) - Int(kick == at)))
   white = chance_slope_from(lengths, (kick, at) => F64(Int(kick == at)))
   walk = chance_slope_from(lengths, (kick, at) => F64(Int(kick <= at)))
-  expect slope.by_chance([1.0, 0.0, 0.0, 0.0]).is_near(phase, 1e-12)
-  expect slope.by_chance([0.0, 1.0, 0.0, 0.0]).is_near(white, 1e-12)
-  expect slope.by_chance([0.0, 0.0, 0.0, 1.0]).is_near(walk, 1e-12)
+  expect slope.by_chance(only(:phase)).is_near(phase, 1e-12)
+  expect slope.by_chance(only(:white)).is_near(white, 1e-12)
+  expect slope.by_chance(only(:random_walk)).is_near(walk, 1e-12)
 }
 
 test "the slope by chance of flicker noise is that of its spectrum" {
@@ -95,6 +101,15 @@ test "the slope by chance of flicker noise is that of its spectrum" {
     }
   }
 
-  chance = slope_of([List.filled(100, 0.0)]).by_chance([0.0, 0.0, 1.0, 0.0])
+  chance = slope_of([List.filled(100, 0.0)]).by_chance(only(:flicker))
   expect (chance / variance.sqrt()).is_near(1.0, 0.01)
+}
+
+test "the allowance for rounding is three to four times the most that it can move the slope" {
+  // The worst errors are all down in the first half of a run, and all up in the second.
+  runs = [each(2, 3, 40, 41), each(1, 25)].map(length => {
+    List.filled_by(length, at => F64((2 * at - (length - 1)).sign()))
+  })
+
+  expect 2.999 < slope_of(runs).rounding(1.0) / plain_slope(runs) < 4.001
 }

@@ -39,12 +39,21 @@ fn Sensor.simulate(self, seed: Int) -> Analyzer {
   analyzer
 }
 
+fn Sensor.size_of(self, term: Term) -> F64 {
+  match term {
+    :phase => @q
+    :white => @n
+    :flicker => @b
+    :random_walk => @k
+    :drift => @r
+  }
+}
+
 // Whether each range holds the truth, and just these terms are seen.
 fn Sensor.is_described_by(self, budget: Budget, seen: [Term]) -> Bool {
-  truth = [@q, @n, @b, @k, @r]
   Term.all.all(term => {
     estimate = budget.estimate(term)
-    estimate.low <= truth[Int(term)] <= estimate.high and estimate.is_seen() == seen.has(term)
+    estimate.low <= @size_of(term) <= estimate.high and estimate.is_seen() == seen.has(term)
   })
 }
 
