@@ -1,4 +1,5 @@
 // A running sum of squares that stays accurate for any number of terms, of any size.
+import ./sum { Sum }
 
 // A term stands out when its square is more than this many times the mean square, and also more
 // than this much of the sum. The second lets through a rare large term that hardly changes the
@@ -12,11 +13,7 @@ type Total {
   // Terms are divided by this power of two before they're squared, so that huge ones don't overflow
   // and tiny ones don't vanish.
   unit: F64 = F64.smallest_normal(),
-  sum: F64 = 0.0,
-
-  // How much rounding has added to the sum (Kahan's method). Without it, a long stream's late terms
-  // would be rounded away.
-  excess: F64 = 0.0,
+  sum: Sum = Sum.new(),
 
   // The largest magnitude of any term, which is never more than the unit.
   largest: F64 = 0.0,
@@ -40,18 +37,14 @@ fn Total.add(edit self, term: F64) {
   }
 
   scaled = term / @unit
-  square = scaled * scaled - @excess
-  sum = @sum + square
-  @excess = (sum - @sum) - square
-  @sum = sum
+  @sum.add(scaled * scaled)
 }
 
 fn Total.raise_unit_above(edit self, term: F64) {
   (_, exponent) = term.frexp()
   unit = F64(1).ldexp(exponent)
   ratio = @unit / unit
-  @sum *= ratio * ratio
-  @excess *= ratio * ratio
+  @sum.rescale(ratio * ratio)
   @unit = unit
 }
 
@@ -64,7 +57,7 @@ pub fn Squares.root_mean(self, divisor: F64) -> F64 {
   @total.root_over(F64(@count) * divisor)
 }
 
-fn Total.root_over(self, divisor: F64) -> F64 { (@sum / divisor).sqrt() * @unit }
+fn Total.root_over(self, divisor: F64) -> F64 { (@sum.value / divisor).sqrt() * @unit }
 
 // Whether any term stands out from the rest.
 pub fn Squares.has_standout(self) -> Bool {
@@ -74,8 +67,8 @@ pub fn Squares.has_standout(self) -> Bool {
 
   scaled = @total.largest / @total.unit
   square = scaled * scaled
-  square * F64(@count) > standout_ratio * @total.sum
-    and square * 100.0 > standout_percent * @total.sum
+  square * F64(@count) > standout_ratio * @total.sum.value
+    and square * 100.0 > standout_percent * @total.sum.value
 }
 
 // Whether this is `earlier` with one more term.
@@ -100,7 +93,7 @@ pub spec fn one_stands_out(terms: [F64]) -> Bool {
   total = total_of(terms)
   scaled = largest_magnitude(terms) / total.unit
   square = scaled * scaled
-  square * F64(terms.size) > 64.0 * total.sum and square * 100.0 > 2.0 * total.sum
+  square * F64(terms.size) > 64.0 * total.sum.value and square * 100.0 > 2.0 * total.sum.value
 }
 
 spec fn largest_magnitude(terms: [F64]) -> F64 {
@@ -127,5 +120,5 @@ fn Total.plus(take self, term: F64) -> Total {
 
 // Whether only zeros have been added.
 pub spec fn Squares.is_zero(self) -> Bool {
-  @total.sum == 0.0 and @total.excess == 0.0 and @total.unit == F64.smallest_normal()
+  @total.sum.is_zero() and @total.unit == F64.smallest_normal()
 }

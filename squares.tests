@@ -21,7 +21,7 @@ test "small terms still count after a large sum" {
   // Each later square is a quarter of the sum's last bit, so a plain sum would stay at 2^54.
   var squares = squares_of([F64(1 << 27)])
   for _ in 0..4096 { squares.add(1.0) }
-  expect squares.total.sum * squares.total.unit * squares.total.unit == F64((1 << 54) + 4096)
+  expect squares.total.sum.value * squares.total.unit * squares.total.unit == F64((1 << 54) + 4096)
 }
 
 test "a long sum's rounding isn't magnified when a larger term comes" {

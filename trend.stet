@@ -1,6 +1,7 @@
 // The least-squares slope of a stream, with a separate offset for each run between gaps.
 import math { pi }
 import ./noise_terms { Variances, per_noise, total_variance }
+import ./sum { Sum }
 
 // Readings are gathered in plain sums, and join the careful ones this many at a time. Doing that
 // for each reading made adding one a fifth slower.
@@ -14,14 +15,14 @@ pub type Trend {
   gain: F64 = 1.0 / F64.smallest_normal(),
 
   // The sum of the readings from the last gap up to the batch.
-  run_sum: Sum = Sum {},
+  run_sum: Sum = Sum.new(),
 
   // The sum of (later - earlier) over each pair of readings that are in the same run. The
   // least-squares slope is this, divided by the same sum of their positions.
-  rise: Sum = Sum {},
+  rise: Sum = Sum.new(),
 
   // That sum of positions, for the runs that have ended.
-  span: Sum = Sum {},
+  span: Sum = Sum.new(),
 
   // The variance that one unit each of Q, N, B and K gives `rise`, with time counted in readings.
   // This too is for the runs that have ended.
@@ -45,18 +46,6 @@ pub type Slope {
 // The sum of the latest readings, and the sum of the values that it has had.
 type Batch { sum: F64 = 0.0, sum_of_sums: F64 = 0.0 }
 
-// `excess` is how much rounding has added to the total (Kahan's method).
-type Sum { total: F64 = 0.0, excess: F64 = 0.0 }
-
-fn Sum.add(edit self, term: F64) {
-  corrected = term - @excess
-  total = @total + corrected
-  @excess = (total - @total) - corrected
-  @total = total
-}
-
-fn Sum.times(self, ratio: F64) -> Sum { Sum { total: @total * ratio, excess: @excess * ratio } }
-
 pub fn Trend.new() -> Trend { Trend {} }
 
 // Takes a reading that has `earlier` others before it in its run. Its magnitude has to be under
@@ -74,7 +63,7 @@ fn Trend.close_batch(edit self, size: Int, earlier: Int) {
 
   sum = @batch.sum * @gain
   rise_within = F64(size + 1) * sum - 2.0 * @batch.sum_of_sums * @gain
-  rise_from_earlier = F64(earlier) * sum - F64(size) * @run_sum.total
+  rise_from_earlier = F64(earlier) * sum - F64(size) * @run_sum.value
   @rise.add(rise_within + rise_from_earlier)
   @run_sum.add(sum)
   @batch = Batch {}
@@ -83,15 +72,15 @@ fn Trend.close_batch(edit self, size: Int, earlier: Int) {
 fn Trend.lower_gain_for(edit self, magnitude: F64) {
   (_, exponent) = magnitude.frexp()
   gain = F64(1).ldexp(-exponent)
-  @run_sum = @run_sum.times(gain / @gain)
-  @rise = @rise.times(gain / @gain)
+  @run_sum.rescale(gain / @gain)
+  @rise.rescale(gain / @gain)
   @gain = gain
 }
 
 // Ends a run of `length` readings, so that no later reading is compared with them.
 pub fn Trend.end_run(edit self, length: Int) {
   @close_batch(length % batch_size, length - length % batch_size)
-  @run_sum = Sum {}
+  @run_sum = Sum.new()
   if length < 2 { return }
 
   count = F64(length)
@@ -116,8 +105,8 @@ pub fn Trend.slope(self, run_length: Int) -> Slope {
   var ended = copy self
   ended.end_run(run_length)
   Slope {
-    value: ended.rise.total / ended.span.total / ended.gain,
-    span: ended.span.total,
+    value: ended.rise.value / ended.span.value / ended.gain,
+    span: ended.span.value,
     spread: ended.spread,
     leverage: ended.leverage,
   }
