@@ -21,7 +21,16 @@ pub BadTimeError is Shown {
 pub type TimeErrorAnalyzer {
   // Has the readings that the time errors have made, in seconds per second.
   pub readonly frequencies: Analyzer,
+  log: Log = Log {},
+}
+  claim identical(
+    @frequencies.readings(),
+    @time_errors().map(run => readings_from(run, @frequencies.interval)),
+  )
+  claim every method { identical(@frequencies.interval, old @frequencies.interval) }
 
+// The time errors so far. Only the latest is really kept, and the rest are for the claims.
+type Log {
   // The latest time error, unless there has been a gap since.
   latest: F64? = none,
 
@@ -30,11 +39,17 @@ pub type TimeErrorAnalyzer {
   run: ProofOnly<List<F64>> = proof_only([]),
 }
   claim identical(@latest, @run.last())
-  claim identical(
-    @frequencies.readings(),
-    @time_errors().map(run => readings_from(run, @frequencies.interval)),
-  )
-  claim every method { identical(@frequencies.interval, old @frequencies.interval) }
+
+fn Log.add(edit self, time_error: F64) {
+  @latest = time_error
+  @run = proof_only(@run + [time_error])
+}
+
+fn Log.end_run(edit self) {
+  @latest = none
+  @past_runs = proof_only(@past_runs + [@run])
+  @run = proof_only([])
+}
 
 // Starts a stream whose time errors are `interval` seconds apart.
 pub fn TimeErrorAnalyzer.new(interval: F64) -> TimeErrorAnalyzer fails BadInterval {
@@ -50,7 +65,7 @@ pub fn TimeErrorAnalyzer.new(interval: F64) -> TimeErrorAnalyzer fails BadInterv
 // either is NaN, infinite or beyond `max_reading`, and the time error then counts as missing.
 pub fn TimeErrorAnalyzer.add(edit self, time_error: F64) fails BadTimeError {
   spec is_in_range = time_error.is_finite() and -1e300 <= time_error <= 1e300
-  spec reading = readings_from(old @run + [time_error], old @frequencies.interval).last()
+  spec reading = readings_from(old @log.run + [time_error], old @frequencies.interval).last()
 
   claim never allocates
   claim succeeds == (is_in_range and if reading is some(made) { -1e300 <= made <= 1e300 })
@@ -62,7 +77,7 @@ pub fn TimeErrorAnalyzer.add(edit self, time_error: F64) fails BadTimeError {
 
   // The time error makes the current run longer, or else ends it.
   claim if succeeds {
-    identical(@time_errors(), old @past_runs + [old @run + [time_error]])
+    identical(@time_errors(), old @log.past_runs + [old @log.run + [time_error]])
   } else {
     identical(@time_errors(), (old self).time_errors() + [[]])
   }
@@ -72,17 +87,14 @@ pub fn TimeErrorAnalyzer.add(edit self, time_error: F64) fails BadTimeError {
     fail BadTimeError { time_error, fault: :time_error }
   }
 
-  if @latest is some(previous) {
+  if @log.latest is some(previous) {
     @frequencies.add((time_error - previous) / @frequencies.interval) catch _ {
-      @latest = none  // The refused reading has already ended the run of frequencies.
-      @past_runs = proof_only(@past_runs + [@run])
-      @run = proof_only([])
+      @log.end_run()  // The refused reading has already ended the run of frequencies.
       fail BadTimeError { time_error, fault: :reading }
     }
   }
 
-  @latest = time_error
-  @run = proof_only(@run + [time_error])
+  @log.add(time_error)
 }
 
 // Says that one or more time errors are missing here, so the next one makes no reading.
@@ -92,14 +104,12 @@ pub fn TimeErrorAnalyzer.mark_gap(edit self) {
   claim @frequencies.has_only_totals_of(old @frequencies)
 
   @frequencies.mark_gap()
-  @latest = none
-  @past_runs = proof_only(@past_runs + [@run])
-  @run = proof_only([])
+  @log.end_run()
 }
 
 // How many readings the time errors since the last gap have made.
 pub fn TimeErrorAnalyzer.run_length(self) -> Int {
-  claim result == max(@run.size - 1, 0)
+  claim result == max(@log.run.size - 1, 0)
 
   @frequencies.run_length()
 }
@@ -131,6 +141,6 @@ pub fn TimeErrorAnalyzer.budget(
 // The rest of this file is only for claims, and is never compiled.
 
 // Each run of time errors so far, ending with the current one.
-pub spec fn TimeErrorAnalyzer.time_errors(self) -> [List<F64>] { @past_runs + [@run] }
+pub spec fn TimeErrorAnalyzer.time_errors(self) -> [List<F64>] { @log.past_runs + [@log.run] }
 
-pub spec fn TimeErrorAnalyzer.current_run(self) -> [F64] { @run }
+pub spec fn TimeErrorAnalyzer.current_run(self) -> [F64] { @log.run }
