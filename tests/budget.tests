@@ -1,7 +1,9 @@
 import math { pi }
+import random
 import stability { Analyzer, NoBudget, Prediction }
 import ./streams {
-  analyze, analyze_runs, ramp, refusal, seen_terms, sizes, white_noise, with_drift,
+  analyze, analyze_clock, analyze_runs, flicker_noise, ramp, refusal, seen_terms, sizes,
+  white_noise, with_drift,
 }
 
 fn times_used(analyzer: Analyzer, shortest: F64, longest: F64) -> List<F64> {
@@ -116,6 +118,12 @@ test "a large cycle of three readings is taken for phase noise, as README.md war
   hum = analyze(readings, 1.0 / 150.0).budget()
   expect seen_terms(hum) == [:phase]
   expect hum.deviation_at(0.02).deviation.is_near(274.0, 0.5)
+}
+
+test "flicker phase noise is taken partly for white noise, as README.md warns" {
+  var rng = random.new(0)
+  clock = analyze_clock(flicker_noise(edit rng, 1000, 1e-9, octaves: 14))
+  expect seen_terms(clock.budget()) == [:phase, :white]
 }
 
 test "asking for a budget changes nothing that comes after" {
