@@ -19,6 +19,7 @@ None.
 - A change of noise is `unclear` while the slope is within 4.5 / sqrt(differences) of the last noise that was named. Before the first point, the noise is presumed to be white.
 - A resolution is 2^-52 times the largest |reading| + |reading - its run's first reading| among each run's readings up to its last difference at that scale, and at least 2^-1074. A run that's constant that far is left out. In the rare run whose averages' rounding builds up to more than that, it's raised to match.
 - A budget still uses a scale that counts as no noise, which says only that the noise there is no more than about its resolution.
+- When the curve is further from a budget's fit than chance explains, each scale is allowed up to 10% more error. That widens the ranges, though they can still miss.
 - A budget's longest time may be infinite, which sets no limit. An infinite shortest time leaves too few scales.
 - A budget's result that's too small to represent rounds to zero, and the points are matched against that. So a noise that's lost this way gives a mismatch.
 - The drift rate's range allows for noise that could be hiding as well as noise that's seen, and for rounding.
